@@ -1,0 +1,30 @@
+// What a build server records: commits, and the runs of the test suite on each.
+import ./project { Branch, Machine, Test }
+
+pub const day_count = 112
+
+// Day 0 is a Monday.
+pub type Day = Int where 0 <= it < day_count
+pub type Minutes = Int where it >= 0
+
+// A run tries every test, so a test that isn't in `failed` passed. `waiting` is the time since the
+// commit was pushed, or since its previous run ended.
+pub data Run { machine: Machine, waiting: Minutes, running: Minutes, failed: List<Test> }
+
+// Every run after the first is a rerun, and only a run that failed is ever rerun.
+pub data Commit {
+  day: Day,
+  branch: Branch,
+  runs: List<Run>,
+  hash: Text = "",
+  author: Text = "",
+  message: Text = "",
+} where every attempt in 1..runs.size { not runs[attempt - 1].failed.is_empty() }
+
+pub fn Run.passed(self, test: Test) -> Bool { not @failed.has(test) }
+
+pub fn Commit.ever_passed(self, test: Test) -> Bool { @runs.any(run => run.passed(test)) }
+
+pub fn Commit.passed_elsewhere(self, test: Test, machine: Machine) -> Bool {
+  @runs.any(run => run.machine != machine and run.passed(test))
+}
