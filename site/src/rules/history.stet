@@ -5,7 +5,9 @@ pub const day_count = 112
 
 // Day 0 is a Monday.
 pub type Day = Int where 0 <= it < day_count
-pub type Minutes = Int where it >= 0
+
+// All of a commit's runs happen on the day that it was pushed.
+pub type Minutes = Int where 0 <= it <= 24 * 60
 
 // A run tries every test, so a test that isn't in `failed` passed. `waiting` is the time since the
 // commit was pushed, or since its previous run ended.
