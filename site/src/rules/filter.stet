@@ -1,0 +1,58 @@
+// Chooses which runs and failures to show. A filter only selects from a finished ledger.
+import ./cause { Cause }
+import ./history { Day, day_count }
+import ./ledger { Failure, Ledger }
+import ./project { Branch, Machine, Test }
+
+// Both ends are included.
+pub data Span { first: Day, last: Day } where first <= last
+
+pub const all_days = Span { first: 0, last: day_count - 1 }
+
+pub fn Span.between(one: Day, other: Day) -> Span {
+  Span { first: min(one, other), last: max(one, other) }
+}
+
+pub fn Span.has(self, day: Day) -> Bool { @first <= day <= @last }
+
+pub fn Span.length(self) -> Int { @last - @first + 1 }
+
+// An empty list lets everything through.
+pub data Filter {
+  days: Span = all_days,
+  branches: List<Branch> = [],
+  machines: List<Machine> = [],
+  tests: List<Test> = [],
+  causes: List<Cause> = [],
+}
+
+pub fn allows<T: Equal>(chosen: [T], item: T) -> Bool { chosen.is_empty() or chosen.has(item) }
+
+pub fn Filter.shows_run(self, day: Day, branch: Branch, machine: Machine) -> Bool {
+  @days.has(day) and allows(@branches, branch) and allows(@machines, machine)
+}
+
+pub fn Filter.shows(self, failure: Failure) -> Bool {
+  @shows_run(failure.day, failure.branch, failure.machine)
+    and allows(@tests, failure.test)
+    and allows(@causes, failure.cause)
+}
+
+pub fn Filter.failures(self, ledger: Ledger) -> List<Failure> {
+  // Each failure that shows is exactly as the whole history had it, cause and minutes included.
+  claim every failure in result { ledger.failures.has(failure) }
+  claim every failure in ledger.failures { result.has(failure) == @shows(failure) }
+
+  ledger.failures.filter(failure => @shows(failure))
+}
+
+// Whatever is hidden, a test that shows as unreliable both passed and failed on one commit.
+pub proof fn unreliable_means_passed_and_failed(filter: Filter, ledger: Ledger) {
+  claim every failure in filter.failures(ledger) {
+    if failure.cause == :unreliable {
+      runs = ledger.commits[failure.commit].runs
+      (any run in runs { run.failed.has(failure.test) })
+        and (any run in runs { not run.failed.has(failure.test) })
+    }
+  }
+}
