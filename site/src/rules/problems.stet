@@ -1,0 +1,68 @@
+// Sorts failures into likely problems, and ranks those by the minutes that they cost.
+import ./cause { Cause }
+import ./filter { Span }
+import ./groups { Groups }
+import ./ledger { Failure, lost_minutes }
+import ./project { Machine, Test }
+
+// What someone would have to fix. Tests that are unreliable and were also broken are two problems.
+pub type Suspect = unreliable(leader: Test) | broken(leader: Test) | machine(Machine)
+
+pub fn suspect_of(failure: Failure, groups: Groups) -> Suspect {
+  claim result.cause() == failure.cause
+
+  match failure.cause {
+    :unreliable => :unreliable(groups.leader(failure.test))
+    :breakage => :broken(groups.leader(failure.test))
+    :bad_machine => :machine(failure.machine)
+  }
+}
+
+pub fn Suspect.cause(self) -> Cause {
+  match self {
+    :unreliable(_) => :unreliable
+    :broken(_) => :breakage
+    :machine(_) => :bad_machine
+  }
+}
+
+pub data Problem { suspect: Suspect, failures: List<Failure> }
+
+pub fn Problem.minutes(self) -> Int { lost_minutes(@failures) }
+
+// These come from the failures and not from the group, so that a test is never called unreliable
+// just for the company that it keeps.
+pub fn Problem.tests(self) -> List<Test> {
+  claim every test in result {
+    any failure in @failures { failure.test == test }
+  }
+
+  Test.all.filter(test => @failures.any(failure => failure.test == test))
+}
+
+pub fn Problem.commit_count(self) -> Int { Set.of(@failures.map(failure => failure.commit)).size }
+
+pub fn Problem.days(self) -> Span? {
+  days = @failures.map(failure => failure.day)
+  Span.between(try days.min(), try days.max())
+}
+
+pub fn rank(failures: [Failure], groups: Groups) -> List<Problem> {
+  claim result.sum(problem => problem.minutes()) == lost_minutes(failures)
+  claim every place in 1..result.size { result[place - 1].minutes() >= result[place].minutes() }
+  claim every problem in result {
+    every failure in problem.failures { failure.cause == problem.suspect.cause() }
+  }
+
+  var problems = List<Problem>()
+  for failure in failures {
+    suspect = suspect_of(failure, groups)
+    match problems.find_where(problem => problem.suspect == suspect) {
+      some(place) => problems[place].failures.push(failure)
+      none => problems.push(Problem { suspect, failures: [failure] })
+    }
+  }
+
+  problems.sort_by(problem => -problem.minutes())
+  problems
+}
