@@ -1,0 +1,43 @@
+// The figures that sum up some failures.
+import ./cause { Cause }
+import ./ledger { Failure, lost_minutes }
+
+// The same minutes, divided in two ways: by cause, and into waiting and rerunning.
+pub type Totals {
+  pub readonly minutes: Int,
+  pub readonly unreliable: Int,
+  pub readonly breakage: Int,
+  pub readonly bad_machine: Int,
+  pub readonly waiting: Int,
+  pub readonly rerunning: Int,
+}
+  claim @unreliable + @breakage + @bad_machine == @minutes
+  claim @waiting + @rerunning == @minutes
+
+pub fn Totals.new(failures: [Failure]) -> Totals {
+  claim result.minutes == lost_minutes(failures)
+
+  var unreliable = 0, breakage = 0, bad_machine = 0, waiting = 0, rerunning = 0
+  for done, failure in failures {
+    invariant waiting + rerunning == lost_minutes(failures[..done])
+    invariant unreliable + breakage + bad_machine == waiting + rerunning
+
+    waiting += failure.waiting
+    rerunning += failure.rerunning
+    match failure.cause {
+      :unreliable => unreliable += failure.minutes()
+      :breakage => breakage += failure.minutes()
+      :bad_machine => bad_machine += failure.minutes()
+    }
+  }
+
+  Totals { minutes: waiting + rerunning, unreliable, breakage, bad_machine, waiting, rerunning }
+}
+
+pub fn Totals.lost_to(self, cause: Cause) -> Int {
+  match cause {
+    :unreliable => @unreliable
+    :breakage => @breakage
+    :bad_machine => @bad_machine
+  }
+}

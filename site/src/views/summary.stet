@@ -1,0 +1,46 @@
+// The minutes lost in all, and a card for each cause that also filters by it.
+import ../board
+import ../rules/cause { Cause }
+import ./cause_icon { CauseIcon }
+import ./words
+
+table meaning(cause: Cause) -> Str {
+  :unreliable  => "Passed and failed on the same commit"
+  :breakage    => "Never passed on the commit"
+  :bad_machine => "Failed on a sick machine, passed on another"
+}
+
+pub view Summary() {
+  <section class="summary" aria-label="Summary">
+    <div class="tile total">
+      <span class="name">"Lost to reruns"</span>
+      <span class="figure">
+        <strong>{words.minutes(board.totals.minutes)}</strong>
+        <span>"{(F64(board.totals.minutes) / 60.0).to_fixed(1)} hours"</span>
+      </span>
+      <small>
+        "{words.minutes(board.totals.waiting)} waiting, "
+        "{words.minutes(board.totals.rerunning)} rerunning"
+      </small>
+    </div>
+    for cause in Cause.all { <CauseCard cause={cause}/> }
+  </section>
+}
+
+view CauseCard(cause: Cause) {
+  live lost = board.totals.lost_to(cause)
+
+  <button
+    class="plain tile cause-{cause.name}"
+    aria-pressed={board.chosen.has(:cause(cause))}
+    on.click={board.toggle(:cause(cause))}
+  >
+    <span class="name"><CauseIcon cause={cause}/>{cause.plural}</span>
+    <span class="figure">
+      <strong>{words.minutes(@lost)}</strong>
+      <span>{words.percent(@lost, board.totals.minutes)}</span>
+    </span>
+    <small>{meaning(cause)}</small>
+    <span class="level" style.width="{words.share(@lost, board.totals.minutes)}%"></span>
+  </button>
+}

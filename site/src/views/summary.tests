@@ -1,0 +1,34 @@
+import test_tabs { css, open_tab }
+import ../model
+
+with test_tabs
+
+test "the total is every rerun's minutes, counted once" {
+  reruns = model.commits().flat_map(commit => commit.runs[1..].list())
+  waiting = reruns.sum(run => Int(run.waiting))
+  running = reruns.sum(run => Int(run.running))
+
+  tab = open_tab("/")
+  expect tab.texts(css(".total .figure > *")) == [
+    "{(waiting + running).with_commas()} min",
+    "{(F64(waiting + running) / 60.0).to_fixed(1)} hours",
+  ]
+  expect tab.texts(css(".total small"))
+    == ["{waiting.with_commas()} min waiting, {running.with_commas()} min rerunning"]
+}
+
+test "each cause shows its minutes, and a click shows only those until it's clicked again" {
+  entries = model.entries()
+  tab = open_tab("/")
+  for cause in Cause.all {
+    own = entries.filter(it => it.cause == cause)
+    percent = (model.cost(own) * 200 / model.cost(entries) + 1) / 2
+    card = ".tile.cause-{cause.name}"
+    expect tab.texts(css("{card} .figure > *")) == [model.cost_text(own), "{percent}%"]
+
+    tab.click(css(card))
+    expect tab.texts(css(".total strong")) == [model.cost_text(own)]
+    tab.click(css(card))
+    expect tab.texts(css(".total strong")) == [model.cost_text(entries)]
+  }
+}

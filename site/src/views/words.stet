@@ -1,0 +1,27 @@
+// How the page writes dates and amounts.
+import locale
+import time
+import ../rules/filter { Span }
+import ../rules/history { Day }
+
+const first_monday = time.Date { year: 2026, month: 8, day: 31 }
+
+fn date_of(day: Day) -> time.Date { time.Date.from_day_number(first_monday.day_number() + day) }
+
+pub fn date(day: Day) -> Text { locale.date(date_of(day), :month_and_day) }
+
+pub fn dates(days: Span) -> Text {
+  if days.length() == 1 { date(days.first) } else { "{date(days.first)} – {date(days.last)}" }
+}
+
+pub fn minutes(count: Int) -> Text { "{count.with_commas()} min" }
+
+// What share `part` is of `whole`, from 0 to 100.
+pub fn share(part: Int, whole: Int) -> F64 {
+  if whole == 0 { 0.0 } else { 100.0 * F64(part) / F64(whole) }
+}
+
+pub fn percent(part: Int, whole: Int) -> Text { "{share(part, whole).to_fixed(0)}%" }
+
+expect minutes(1234) == "1,234 min"
+expect percent(2, 3) == "67%" and percent(0, 0) == "0%"
