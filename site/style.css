@@ -31,3 +31,10 @@ body { background: light-dark(#f3f5f7, #0d1114); }
 .masthead hgroup { display: grid; gap: 0; }
 .masthead h1 { font-size: 1.4rem; letter-spacing: -0.02em; }
 .masthead .row { --gap: 4px; }
+
+.panel { min-width: 0; padding: 14px 16px; border: 1px solid var(--border); border-radius: 12px; background: var(--card); }
+.panel h2 { font-size: 14px; font-weight: 650; }
+
+.legend { display: flex; flex-wrap: wrap; gap: 2px 14px; margin: 0; padding: 0; color: var(--muted-foreground); font-size: 12px; list-style: none; }
+.legend li { display: flex; align-items: center; gap: 6px; margin: 0; }
+.legend li::before { content: ""; width: 10px; height: 10px; border-radius: 2px; background: var(--cause); }

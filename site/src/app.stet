@@ -1,7 +1,9 @@
 import icons { Icon }
 import site
+import widgets/tooltips
 import ./board
 import ./rules/filter { all_days }
+import ./views/builds_panel { BuildsPanel }
 import ./views/summary { Summary }
 import ./views/words
 
@@ -11,6 +13,8 @@ view Page() {
   <main class="board">
     <Masthead/>
     <Summary/>
+    <BuildsPanel/>
+    <tooltips.Tooltips delay={100ms}/>
   </main>
 }
 

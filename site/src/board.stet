@@ -3,6 +3,7 @@ import router
 import ./address
 import ./invent/builds
 import ./rules/choice { Choice, chosen_in, toggled }
+import ./rules/columns { columns_for }
 import ./rules/filter { Filter }
 import ./rules/ledger { Ledger }
 import ./rules/totals { Totals }
@@ -19,6 +20,7 @@ pub live ledger = Ledger(@invention.commits)
 pub live filter = address.read_filter(router.query("days") else "", router.query("only") else "")
 pub live failures = @filter.failures(@ledger)
 pub live totals = Totals(@failures)
+pub live columns = columns_for(@ledger, @filter)
 pub live chosen = chosen_in(@filter)
 
 pub fn show(next: Filter) { router.step(address.link(@seed, next)) }

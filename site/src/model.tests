@@ -76,3 +76,11 @@ fn is_bad_day(all: [Commit], machine: Machine, day: Int) -> Bool {
 
   contradicted.size >= 3 and 2 * contradicted.size >= ran.size and tests.size >= 7
 }
+
+// The board's name for a day, such as "Sep 1" for day 1.
+pub fn date(day: Int) -> Text {
+  (month, start) = [("Aug", -30), ("Sep", 1), ("Oct", 31), ("Nov", 62), ("Dec", 92)].last_where(
+    it => it.1 <= day
+  ) else panic("before August")
+  "{month} {day - start + 1}"
+}

@@ -1,8 +1,9 @@
 // How the page writes dates and amounts.
 import locale
 import time
+import ../rules/columns { Column }
 import ../rules/filter { Span }
-import ../rules/history { Day }
+import ../rules/history { Commit, Day }
 
 const first_monday = time.Date { year: 2026, month: 8, day: 31 }
 
@@ -12,6 +13,13 @@ pub fn date(day: Day) -> Text { locale.date(date_of(day), :month_and_day) }
 
 pub fn dates(days: Span) -> Text {
   if days.length() == 1 { date(days.first) } else { "{date(days.first)} – {date(days.last)}" }
+}
+
+pub fn column(shown: Column, commits: [Commit]) -> Text {
+  if not shown.is_one_run { return date(shown.day) }
+
+  run = shown.runs[0]
+  "{date(run.day)}, run {run.attempt + 1} of commit {commits[run.commit].hash}"
 }
 
 pub fn minutes(count: Int) -> Text { "{count.with_commas()} min" }

@@ -1,0 +1,13 @@
+// The panel in which the history is explored.
+import ../board
+import ./chart { Chart }
+
+pub view BuildsPanel() {
+  <section class="panel builds" aria-label="Builds">
+    if board.columns.is_empty() {
+      <p class="empty">"No runs match these filters. Try more days, or remove a filter."</p>
+    } else {
+      <Chart/>
+    }
+  </section>
+}

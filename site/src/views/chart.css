@@ -1,0 +1,33 @@
+.chart { --plot-height: 124px; display: grid; grid-template-columns: var(--tracks); padding-top: 8px; }
+.chart-key { display: grid; align-content: start; justify-items: start; gap: 7px; }
+.chart-key .legend { flex-direction: column; gap: 0; }
+.segmented button { padding-inline: 8px; font-size: 12px; }
+.waiting { --cause: light-dark(#8cc7d6, #357f93); }
+.rerunning { --cause: light-dark(#16708a, #8fd6e8); }
+
+.bars {
+  display: flex;
+  height: var(--plot-height);
+  background: linear-gradient(var(--border) 1px, transparent 0) 0 0 / 100% 50%;
+  box-shadow: 0 1px var(--input);
+}
+.bar { display: flex; flex: 1; flex-direction: column-reverse; align-items: center; min-width: 0; }
+.bar:hover { background: color-mix(in oklab, var(--foreground) 8%, transparent); }
+.bar i { flex: none; width: var(--mark-width); background: var(--cause); }
+
+.scale {
+  display: flex;
+  flex-direction: column;
+  justify-content: space-between;
+  height: calc(var(--plot-height) + 12px);
+  margin-top: -6px;
+  color: var(--muted-foreground);
+  font-size: 11px;
+  line-height: 12px;
+  text-align: end;
+}
+
+@media (max-width: 760px) {
+  .chart-key { display: flex; flex-wrap: wrap; grid-column: 1 / -1; align-items: center; justify-content: space-between; margin-bottom: 12px; }
+  .chart-key .legend { flex-direction: row; gap: 12px; }
+}
