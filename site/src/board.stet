@@ -5,6 +5,7 @@ import ./invent/builds
 import ./rules/choice { Choice, chosen_in, toggled }
 import ./rules/columns { columns_for }
 import ./rules/filter { Filter }
+import ./rules/groups { Groups }
 import ./rules/ledger { Ledger }
 import ./rules/totals { Totals }
 
@@ -14,8 +15,10 @@ const seed_count = 10_000
 pub live seed = router.query("history")?.to_int() else first_seed
 pub live invention = builds.invent(@seed)
 
-// Every failure is classed here, with no knowledge of the filter.
+// Every failure is classed and every test is grouped here, with no knowledge of the filter.
 pub live ledger = Ledger(@invention.commits)
+pub live groups = Groups(@ledger)
+pub live test_groups = @groups.by_cost(@ledger.failures)
 
 pub live filter = address.read_filter(router.query("days") else "", router.query("only") else "")
 pub live failures = @filter.failures(@ledger)

@@ -1,5 +1,5 @@
 // Groups the tests that keep failing together, since they probably share one fault.
-import ./ledger { Failure, Ledger }
+import ./ledger { Failure, Ledger, lost_minutes }
 import ./project { Test }
 
 pub const min_shared_runs = 5
@@ -11,6 +11,13 @@ pub type Groups { leaders: List<Test> }
 pub fn Groups.new(ledger: Ledger) -> Groups { join(links(ledger.failures)) }
 
 pub fn Groups.leader(self, test: Test) -> Test { @leaders[Int(test)] }
+
+// Each group's tests, with the group that cost most first.
+pub fn Groups.by_cost(self, failures: [Failure]) -> List<List<Test>> {
+  members = Test.all.group_by(test => @leader(test)).values()
+  costed = members.map(tests => (lost_minutes(failures.filter(it => tests.has(it.test))), tests))
+  costed.sorted_by(((minutes, _)) => -minutes).map(((_, tests)) => tests)
+}
 
 // Two tests are linked if both failed in at least half of the runs in which either did.
 fn links(failures: [Failure]) -> List<(Test, Test)> {

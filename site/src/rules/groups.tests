@@ -30,3 +30,10 @@ test "links form chains, and separate chains stay apart" {
 test "a bad machine doesn't tie tests together" {
   expect grouped_with_login(times(9, Test.all[..7])) == [:login]
 }
+
+test "groups are listed by what they cost, and every test is in one" {
+  ledger = Ledger(times(5, [:login, :refund]) + times(6, [:upload]))
+  listed = Groups(ledger).by_cost(ledger.failures)
+  expect listed[0] == [:upload] and listed[1] == [:login, :refund]
+  expect listed.flatten().sorted_by(test => Int(test)) == Test.all
+}

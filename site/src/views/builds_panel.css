@@ -1,6 +1,6 @@
 /* Everything in the panel has a label, a plot and a figure, so that the plots line up. */
-.builds { --tracks: 186px minmax(0, 1fr) 58px; --mark-width: calc(100% - 1px); }
+.builds { --tracks: 186px minmax(0, 1fr) 58px; --mark-width: 84%; }
 
 @media (max-width: 760px) {
-  .builds { --tracks: minmax(0, 1fr) 52px; --mark-width: calc(100% - 0.5px); }
+  .builds { --tracks: minmax(0, 1fr) 52px; }
 }

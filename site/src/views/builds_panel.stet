@@ -1,6 +1,7 @@
 // The panel in which the history is explored.
 import ../board
 import ./chart { Chart }
+import ./run_grid { RunGrid }
 
 pub view BuildsPanel() {
   <section class="panel builds" aria-label="Builds">
@@ -8,6 +9,7 @@ pub view BuildsPanel() {
       <p class="empty">"No runs match these filters. Try more days, or remove a filter."</p>
     } else {
       <Chart/>
+      <RunGrid/>
     }
   </section>
 }
