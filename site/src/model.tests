@@ -74,7 +74,7 @@ fn is_bad_day(all: [Commit], machine: Machine, day: Int) -> Bool {
     }
   }
 
-  contradicted.size >= 3 and 2 * contradicted.size >= ran.size and tests.size >= 7
+  contradicted.size >= 3 and 2 * contradicted.size >= ran.size and tests.size >= 12
 }
 
 // The board's name for a day, such as "Sep 1" for day 1.

@@ -26,7 +26,7 @@ pub fn Fault.strike(self, edit rng: Rng) -> List<Test> {
   if not rng.chance(@chance) { return [] }
   if @cause != :bad_machine { return @tests }
 
-  count = rng.between(4, 9)
+  count = rng.between(5, 10)
   rng.sample(@tests, count)
 }
 

@@ -4,8 +4,9 @@ import ./project { Machine, Test }
 
 pub const min_commits = 3
 
-// An unreliable test fails on many commits too, so a bad day has to hit many different tests.
-pub const min_tests = 7
+// A few groups of unreliable tests can fail on most of a machine's commits by bad luck, so a bad
+// day has to hit more tests than those would.
+pub const min_tests = 12
 
 pub data BadDay { machine: Machine, day: Day }
 

@@ -1,11 +1,11 @@
 import ./samples { commit, flipped, run }
 
-// The least that makes a bad day for atlas: three commits, and seven different tests.
+// The least that makes a bad day for atlas: three commits, and twelve different tests.
 fn barely_bad(last_day: Day = 0) -> List<Commit> {
   [
-    flipped(:atlas, [:login, :totals, :refund]),
-    flipped(:atlas, [:digest, :upload]),
-    flipped(:atlas, [:cancel, :facets], day: last_day),
+    flipped(:atlas, Test.all[..5]),
+    flipped(:atlas, Test.all[4..9]),
+    flipped(:atlas, Test.all[9..12], day: last_day),
   ]
 }
 
@@ -22,8 +22,8 @@ test "two commits aren't enough, however many tests failed" {
   expect find([flipped(:atlas, Test.all), flipped(:atlas, Test.all)]).size == 0
 }
 
-test "the same six tests failing all day don't condemn a machine" {
-  expect find(List.filled(9, flipped(:atlas, Test.all[..6]))).size == 0
+test "the same eleven tests failing all day don't condemn a machine" {
+  expect find(List.filled(9, flipped(:atlas, Test.all[..11]))).size == 0
 }
 
 test "a machine that got most of its own commits right is fine" {

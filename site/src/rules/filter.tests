@@ -7,7 +7,7 @@ test "hiding the run that passed leaves the test unreliable" {
 }
 
 test "hiding most of a bad day leaves the machine at fault" {
-  ledger = Ledger(List.filled(3, flipped(:atlas, Test.all[..7])))
+  ledger = Ledger(List.filled(3, flipped(:atlas, Test.all[..12])))
   shown = Filter { tests: [:login] }.failures(ledger)
   expect shown.map(failure => failure.cause) == List.filled(3, Cause.bad_machine)
 }

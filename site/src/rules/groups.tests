@@ -28,7 +28,7 @@ test "links form chains, and separate chains stay apart" {
 }
 
 test "a bad machine doesn't tie tests together" {
-  expect grouped_with_login(times(9, Test.all[..7])) == [:login]
+  expect grouped_with_login(times(9, Test.all[..12])) == [:login]
 }
 
 test "groups are listed by what they cost, and every test is in one" {

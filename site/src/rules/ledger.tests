@@ -22,10 +22,10 @@ test "passing on the next commit doesn't make a test unreliable" {
 }
 
 test "a machine takes the blame only for its own failures on its bad day" {
-  bad_day = List.filled(3, flipped(:atlas, Test.all[..7]))
+  bad_day = List.filled(3, flipped(:atlas, Test.all[..12]))
   ledger = Ledger(bad_day + [flipped(:birch, [:login]), flipped(:atlas, [:login], day: 1)])
   causes = ledger.failures.map(failure => failure.cause)
-  expect causes == List.filled(21, Cause.bad_machine) + List.filled(2, Cause.unreliable)
+  expect causes == List.filled(36, Cause.bad_machine) + List.filled(2, Cause.unreliable)
 }
 
 test "every failure is entered once, with its day, branch and machine" (sketches: List<Sketch>) {
