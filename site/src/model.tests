@@ -23,7 +23,7 @@ pub fn commits() -> List<Commit> { builds.invent(board.first_seed).commits }
 pub fn entries() -> List<Entry> {
   all = commits()
   var found = List<Entry>()
-  for commit in all {
+  for position, commit in all {
     for attempt, run in commit.runs {
       var own = run.failed.map(test => Entry {
         hash: commit.hash,
@@ -37,8 +37,8 @@ pub fn entries() -> List<Entry> {
 
       // The next run's minutes are dealt out one at a time, like cards.
       if commit.runs.get(attempt + 1) is some(next) {
-        for minute in 0..next.waiting { own[minute % run.failed.size].waiting += 1 }
-        for minute in 0..next.running { own[minute % run.failed.size].rerunning += 1 }
+        for minute in 0..next.waiting { own[(position + minute) % run.failed.size].waiting += 1 }
+        for minute in 0..next.running { own[(position + minute) % run.failed.size].rerunning += 1 }
       }
 
       found.append(own)

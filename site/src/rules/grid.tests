@@ -11,7 +11,7 @@ fn row(choice: Choice, filter: Filter = Filter {}) -> Row {
 
 test "a test's cell has every cause that it failed for" {
   cell = Cell { place: 2, runs: 3, failed_runs: 2, causes: [:unreliable, :breakage] }
-  expect row(:test(:login)) == Row { minutes: 8, passed: [0], failed: [cell] }
+  expect row(:test(:login)) == Row { minutes: 7, passed: [0], failed: [cell] }
   expect row(:test(:upload)) == Row { passed: [0, 2] }
 }
 

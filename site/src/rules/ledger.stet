@@ -80,8 +80,8 @@ fn failures_in(commit: Commit, position: Size, attempt: Size, bad: Set<BadDay>) 
 
   run = commit.runs[attempt]
   rerun: read Run? = commit.runs.get(attempt + 1)
-  waits = shares.split(rerun?.waiting else 0, run.failed.size)
-  reruns = shares.split(rerun?.running else 0, run.failed.size)
+  waits = shares.split(rerun?.waiting else 0, run.failed.size, position)
+  reruns = shares.split(rerun?.running else 0, run.failed.size, position)
   is_bad_day = bad.has(BadDay { machine: run.machine, day: commit.day })
 
   var failures = List<Failure>()

@@ -36,3 +36,9 @@ test "every failure is entered once, with its day, branch and machine" (sketches
 
   expect Ledger(commits).failures.map(it => (it.day, it.branch, it.machine, it.test)) == expected
 }
+
+test "tests that always fail together cost the same in the long run" {
+  failures = Ledger(List.filled(6, flipped(:atlas, [:login, :refund, :upload]))).failures
+  chosen = each(Test.login, Test.refund, Test.upload)
+  expect lost_minutes(failures.filter(failure => failure.test == chosen)) == 30
+}

@@ -1,8 +1,9 @@
 // Divides a rerun's minutes among the failures that led to it.
 import ./history { Minutes }
 
-// Shares are whole minutes, so that the figures on the page add up exactly.
-pub fn split(minutes: Minutes, count: Size) -> List<Minutes> {
+// Shares are whole minutes, so that the figures on the page add up exactly. The spare minutes are
+// handed out starting at `turn`, so that they don't always fall to the same test.
+pub fn split(minutes: Minutes, count: Size, turn: Size) -> List<Minutes> {
   claim result.size == count
   claim if count > 0 { result.sum() == minutes }
   claim every share in result { minutes / count <= share <= minutes / count + 1 }
@@ -17,9 +18,11 @@ pub fn split(minutes: Minutes, count: Size) -> List<Minutes> {
     shares.push(minutes / count + spare)
   }
 
+  shares.rotate_right(turn % count)
   shares
 }
 
-expect split(11, 3) == [4, 4, 3]
-expect split(2, 3) == [1, 1, 0]
-expect split(7, 0).is_empty()
+expect split(11, 3, 0) == [4, 4, 3]
+expect split(11, 3, 4) == [3, 4, 4]
+expect split(2, 3, 0) == [1, 1, 0]
+expect split(7, 0, 0).is_empty()
