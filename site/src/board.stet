@@ -4,7 +4,7 @@ import ./address
 import ./invent/builds
 import ./rules/choice { Choice, chosen_in, toggled }
 import ./rules/columns { columns_for }
-import ./rules/filter { Filter }
+import ./rules/filter { Filter, Span }
 import ./rules/groups { Groups }
 import ./rules/ledger { Ledger }
 import ./rules/totals { Totals }
@@ -20,13 +20,27 @@ pub live ledger = Ledger(@invention.commits)
 pub live groups = Groups(@ledger)
 pub live test_groups = @groups.by_cost(@ledger.failures)
 
-pub live filter = address.read_filter(router.query("days") else "", router.query("only") else "")
+// The dates of a drag that's still going on. They stay out of the address, since it may be
+// abandoned.
+var previewed: Span? = none
+
+pub live settled = address.read_filter(router.query("days") else "", router.query("only") else "")
+pub live filter = Filter { ..@settled, days: @previewed else @settled.days }
 pub live failures = @filter.failures(@ledger)
 pub live totals = Totals(@failures)
 pub live columns = columns_for(@ledger, @filter)
 pub live chosen = chosen_in(@filter)
 
 pub fn show(next: Filter) { router.step(address.link(@seed, next)) }
+
+pub fn show_days(days: Span) { show(Filter { ..@settled, days }) }
+
+pub fn preview_days(days: Span?) { @previewed = days }
+
+// The moves of one slide are a single step for Back.
+pub fn slide_days(days: Span) {
+  router.step(address.link(@seed, Filter { ..@settled, days }), name: "slide")
+}
 
 pub fn toggle(choice: Choice) { show(toggled(@filter, choice)) }
 

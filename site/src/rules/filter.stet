@@ -17,6 +17,14 @@ pub fn Span.has(self, day: Day) -> Bool { @first <= day <= @last }
 
 pub fn Span.length(self) -> Int { @last - @first + 1 }
 
+// Moves the span without changing its length, so it stops at either end of the history.
+pub fn Span.shifted(self, days: Int) -> Span {
+  claim result.length() == @length()
+
+  step = days.clamp(-@first, all_days.last - @last)
+  Span { first: @first + step, last: @last + step }
+}
+
 // An empty list lets everything through.
 pub data Filter {
   days: Span = all_days,

@@ -1,5 +1,6 @@
 // The figures that sum up some failures.
 import ./cause { Cause }
+import ./history { day_count }
 import ./ledger { Failure, lost_minutes }
 
 // The same minutes, divided in two ways: by cause, and into waiting and rerunning.
@@ -40,4 +41,11 @@ pub fn Totals.lost_to(self, cause: Cause) -> Int {
     :breakage => @breakage
     :bad_machine => @bad_machine
   }
+}
+
+pub fn minutes_by_day(failures: [Failure]) -> List<Int> {
+  var days = List.filled(day_count, 0)
+  for failure in failures { days[failure.day] += failure.minutes() }
+
+  days
 }

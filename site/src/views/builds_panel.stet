@@ -2,9 +2,11 @@
 import ../board
 import ./chart { Chart }
 import ./run_grid { RunGrid }
+import ./timeline { Timeline }
 
 pub view BuildsPanel() {
   <section class="panel builds" aria-label="Builds">
+    <Timeline/>
     if board.columns.is_empty() {
       <p class="empty">"No runs match these filters. Try more days, or remove a filter."</p>
     } else {

@@ -2,8 +2,10 @@
 import ../board
 import ../rules/cause { Cause }
 import ../rules/columns { Column }
+import ../rules/filter { Span }
 import ../rules/ledger { lost_minutes }
 import ../rules/totals { Totals }
+import ./brush { Brush, Stroke }
 import ./date_axis { DateAxis }
 import ./scales
 import ./words
@@ -21,15 +23,22 @@ pub view Chart() {
   <div class="chart">
     <ChartKey/>
     <div class="plot">
-      <div class="bars">
-        for place, column in board.columns key place { <Bar column={column}/> }
-      </div>
+      // The key ends a drag if the columns change under it.
+      <Brush key={board.filter} count={board.columns.size} is_marked={true} on.pick={zoom(value)}>
+        <div class="bars">
+          for place, column in board.columns key place { <Bar column={column}/> }
+        </div>
+      </Brush>
       <DateAxis days={board.columns.map(column => column.day)}/>
     </div>
     <div class="scale" aria-hidden="true">
       for mark in [@top, @top / 2, 0] { <span>{words.minutes(mark)}</span> }
     </div>
   </div>
+}
+
+fn zoom(stroke: Stroke) {
+  board.show_days(Span.between(board.columns[stroke.from].day, board.columns[stroke.to].day))
 }
 
 view ChartKey() {

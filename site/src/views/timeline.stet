@@ -1,0 +1,84 @@
+// A small chart of the whole history, on which the board's dates are chosen.
+import widgets/range_slider { Range, Slider }
+import ../board
+import ../rules/filter { Filter, Span, all_days }
+import ../rules/history { day_count }
+import ../rules/totals { minutes_by_day }
+import ./brush { Brush, Stroke }
+import ./words
+
+live undated = Filter { ..board.filter, days: all_days }
+live daily = minutes_by_day(@undated.failures(board.ledger))
+live highest = @daily.max() else 0
+
+pub view Timeline() {
+  live days = board.filter.days
+
+  <div class="timeline">
+    <div class="caption">
+      <h2>{words.dates(@days)}</h2>
+      if @days == all_days {
+        <small class="muted">"Drag across to choose dates"</small>
+      } else {
+        <button class="link" on.click={board.show_days(all_days)}>"Show all dates"</button>
+      }
+    </div>
+    <div class="track">
+      <Brush
+        count={day_count}
+        is_marked={false}
+        on.move={board.preview_days(value.map(stroke => days_after(stroke, board.settled.days)))}
+        on.pick={board.show_days(days_after(value, board.settled.days))}
+      >
+        <div class="days" aria-hidden="true">
+          for day, minutes in @daily key day {
+            <i
+              class.outside={not @days.has(day)}
+              style.height="{words.share(minutes, @highest)}%"
+            ></i>
+          }
+        </div>
+        <div
+          class="window"
+          class.movable={@days != all_days}
+          style.left="{words.share(@days.first, day_count)}%"
+          style.width="{words.share(@days.length(), day_count)}%"
+        ></div>
+      </Brush>
+      <DaySlider/>
+    </div>
+  </div>
+}
+
+// The same choice of dates, for the keyboard and for nudging one end.
+view DaySlider() {
+  var range = range_of(board.filter.days)
+
+  task follow_board {
+    restart on board.filter.days
+
+    @range = range_of(board.filter.days)
+  }
+
+  <Slider
+    class="slider"
+    aria-label="Dates"
+    low_label="First day"
+    high_label="Last day"
+    max={day_count - 1}
+    value={edit @range}
+    on.input={board.slide_days(Span { first: @range.low, last: @range.high })}
+  />
+}
+
+fn range_of(days: Span) -> Range { Range { low: days.first, high: days.last } }
+
+// A drag that begins inside the chosen dates slides them along. Any other chooses new ones.
+fn days_after(stroke: Stroke, days: Span) -> Span {
+  is_sliding = days != all_days and days.has(stroke.from)
+  if is_sliding {
+    days.shifted(stroke.to - stroke.from)
+  } else {
+    Span.between(stroke.from, stroke.to)
+  }
+}

@@ -1,0 +1,95 @@
+import test_tabs { BrowserTab, css, open_blank_tab, open_tab }
+import ../model
+
+with test_tabs
+
+const timeline = ".timeline .brush"
+const chart = ".chart .brush"
+
+fn point_at_column(tab: BrowserTab, brush: Str, column: Int, count: Int = 112) {
+  width = tab.bounding_box(css(brush)).width
+  tab.point_at(css(brush), width * (F64(column) + 0.5) / F64(count), 10.0)
+}
+
+fn start_drag(tab: BrowserTab, brush: Str, from: Int, to: Int, count: Int = 112) {
+  point_at_column(tab, brush, from, count)
+  tab.pointer_down()
+  point_at_column(tab, brush, to, count)
+}
+
+fn shows_days(tab: BrowserTab, first: Int, last: Int) -> Bool {
+  dates = if first == last { model.date(first) } else { "{model.date(first)} – {model.date(last)}" }
+  lost = model.cost_text(model.entries().filter(it => first <= it.day <= last))
+  tab.texts(css(".total strong, .timeline h2")) == [lost, dates]
+}
+
+test "the board follows a drag in either direction, and Back undoes all of it" {
+  tab = open_tab("/")
+  start_drag(tab, timeline, 30, 40)
+  expect shows_days(tab, 30, 40)
+  point_at_column(tab, timeline, 10)
+  tab.pointer_up()
+  point_at_column(tab, timeline, 90)
+  expect shows_days(tab, 10, 30)
+  expect tab.count(css(".bar")) == 21 and tab.count(css(".days .outside")) == 91
+  expect tab.value("First day") == "10" and tab.value("Last day") == "30"
+
+  tab.back()
+  expect shows_days(tab, 0, 111)
+}
+
+test "dragging the chosen dates slides them, as far as the end of the history" {
+  tab = open_tab("/?days=10-30")
+  start_drag(tab, timeline, 12, 110)
+  tab.pointer_up()
+  expect shows_days(tab, 91, 111)
+  tab.click("Show all dates")
+  expect shows_days(tab, 0, 111)
+}
+
+test "Escape abandons a drag" {
+  tab = open_tab("/?days=10-30")
+  start_drag(tab, each(timeline, chart), 50, 60)
+  tab.press("escape")
+  tab.pointer_up()
+  expect shows_days(tab, 10, 30)
+}
+
+test "a touch that the browser takes over chooses nothing" {
+  tab = open_blank_tab()
+  tab.add_touch_screen()
+  tab.visit("/")
+  tab.finger_down(css(timeline), 50.0, 10.0)
+  tab.finger_move(css(timeline), 200.0, 10.0)
+  expect not shows_days(tab, 0, 111)
+  tab.cancel_touch()
+  expect shows_days(tab, 0, 111)
+}
+
+test "a drag on the chart zooms in, and a click opens one day" {
+  tab = open_tab("/?days=10-29")
+  start_drag(tab, chart, 4, 13, count: 20)
+  tab.pointer_up()
+  expect shows_days(tab, 14, 23)
+  start_drag(tab, chart, 2, 2, count: 10)
+  tab.pointer_up()
+  expect shows_days(tab, 16, 16)
+}
+
+test "the keyboard can move either end" {
+  tab = open_tab("/?days=10-30")
+  tab.press_in("First day", "right")
+  tab.press_in("Last day", "left")
+  expect shows_days(tab, 11, 29)
+}
+
+test "the timeline draws every day of what's chosen, whatever the dates" {
+  entries = model.entries().filter(it => it.machine == :birch)
+  lost = List.filled_by(112, day => F64(model.cost(entries.filter(it => it.day == day))))
+  tab = open_tab("/?days=10-30&only=birch")
+  heights = tab.bounding_boxes(css(".days i")).map(box => box.height)
+  minutes_per_pixel = lost.sum() / heights.sum()
+  for day in 0..112 {
+    expect (heights[day] - lost[day] / minutes_per_pixel).abs() < 0.1
+  }
+}
