@@ -1,11 +1,13 @@
 // The panel in which the history is explored.
 import ../board
 import ./chart { Chart }
+import ./filter_bar { FilterBar }
 import ./run_grid { RunGrid }
 import ./timeline { Timeline }
 
 pub view BuildsPanel() {
   <section class="panel builds" aria-label="Builds">
+    <FilterBar/>
     <Timeline/>
     if board.columns.is_empty() {
       <p class="empty">"No runs match these filters. Try more days, or remove a filter."</p>
