@@ -33,8 +33,15 @@ body { background: light-dark(#f3f5f7, #0d1114); }
 .masthead .row { --gap: 4px; }
 
 .panel { min-width: 0; padding: 14px 16px; border: 1px solid var(--border); border-radius: 12px; background: var(--card); }
+.board p, .board h2, .board h3 { margin: 0; }
 .panel h2 { font-size: 14px; font-weight: 650; }
 
 .legend { display: flex; flex-wrap: wrap; gap: 2px 14px; margin: 0; padding: 0; color: var(--muted-foreground); font-size: 12px; list-style: none; }
 .legend li { display: flex; align-items: center; gap: 6px; margin: 0; }
 .legend li::before { content: ""; width: 10px; height: 10px; border-radius: 2px; background: var(--cause); }
+
+.workbench { display: grid; grid-template-columns: minmax(0, 1fr) 384px; gap: var(--page-gap); }
+
+@media (max-width: 1120px) {
+  .workbench { grid-template-columns: minmax(0, 1fr); }
+}

@@ -4,6 +4,7 @@ import widgets/tooltips
 import ./board
 import ./rules/filter { all_days }
 import ./views/builds_panel { BuildsPanel }
+import ./views/problem_list { ProblemList }
 import ./views/summary { Summary }
 import ./views/words
 
@@ -13,7 +14,10 @@ view Page() {
   <main class="board">
     <Masthead/>
     <Summary/>
-    <BuildsPanel/>
+    <div class="workbench">
+      <BuildsPanel/>
+      <ProblemList/>
+    </div>
     <tooltips.Tooltips delay={100ms}/>
   </main>
 }

@@ -7,6 +7,7 @@ import ./rules/columns { columns_for }
 import ./rules/filter { Filter, Span }
 import ./rules/groups { Groups }
 import ./rules/ledger { Ledger }
+import ./rules/problems { rank }
 import ./rules/totals { Totals }
 
 pub const first_seed = 2
@@ -29,6 +30,7 @@ pub live filter = Filter { ..@settled, days: @previewed else @settled.days }
 pub live failures = @filter.failures(@ledger)
 pub live totals = Totals(@failures)
 pub live columns = columns_for(@ledger, @filter)
+pub live problems = rank(@failures, @groups)
 pub live chosen = chosen_in(@filter)
 
 pub fn show(next: Filter) { router.step(address.link(@seed, next)) }

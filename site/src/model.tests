@@ -84,3 +84,8 @@ pub fn date(day: Int) -> Text {
   ) else panic("before August")
   "{month} {day - start + 1}"
 }
+
+// Reads a figure such as "1,234 min".
+pub fn number_in(text: Str) -> Int {
+  text.replace(",", "").cut(' ').0.to_int() else panic("not a number")
+}

@@ -1,6 +1,6 @@
 // Sorts failures into likely problems, and ranks those by the minutes that they cost.
 import ./cause { Cause }
-import ./filter { Span }
+import ./filter { Filter, Span }
 import ./groups { Groups }
 import ./ledger { Failure, lost_minutes }
 import ./project { Machine, Test }
@@ -45,6 +45,15 @@ pub fn Problem.commit_count(self) -> Int { Set.of(@failures.map(failure => failu
 pub fn Problem.days(self) -> Span? {
   days = @failures.map(failure => failure.day)
   Span.between(try days.min(), try days.max())
+}
+
+// Narrows `filter` to this problem's failures.
+pub fn Problem.singled_out(self, filter: Filter) -> Filter {
+  by_cause = Filter { ..filter, causes: [@suspect.cause()] }
+  match @suspect {
+    :machine(machine) => Filter { ..by_cause, machines: [machine] }
+    :unreliable(_) | :broken(_) => Filter { ..by_cause, tests: @tests() }
+  }
 }
 
 pub fn rank(failures: [Failure], groups: Groups) -> List<Problem> {

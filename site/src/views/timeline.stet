@@ -18,7 +18,7 @@ pub view Timeline() {
     <div class="caption">
       <h2>{words.dates(@days)}</h2>
       if @days == all_days {
-        <small class="muted">"Drag across to choose dates"</small>
+        <small class="muted">"Drag to choose dates"</small>
       } else {
         <button class="link" on.click={board.show_days(all_days)}>"Show all dates"</button>
       }

@@ -1,9 +1,10 @@
-// How the page writes dates and amounts.
+// How the page writes dates, names and amounts.
 import locale
 import time
 import ../rules/columns { Column }
 import ../rules/filter { Span }
 import ../rules/history { Commit, Day }
+import ../rules/problems { Problem }
 
 const first_monday = time.Date { year: 2026, month: 8, day: 31 }
 
@@ -20,6 +21,16 @@ pub fn column(shown: Column, commits: [Commit]) -> Text {
 
   run = shown.runs[0]
   "{date(run.day)}, run {run.attempt + 1} of commit {commits[run.commit].hash}"
+}
+
+pub fn title(problem: Problem) -> Text {
+  if problem.suspect is :machine(machine) { return "Machine {machine.name}" }
+
+  tests = problem.tests()
+  if tests is [only] { return only.label() }
+
+  areas = tests.group_by(test => Text(test.area)).keys()
+  "{tests.size} {locale.list(areas)} tests"
 }
 
 pub fn minutes(count: Int) -> Text { "{count.with_commas()} min" }

@@ -1,0 +1,23 @@
+header { display: flex; align-items: baseline; justify-content: space-between; margin-bottom: 8px; }
+header h2 { font-size: 16px; }
+header button { font-size: 12px; }
+ol { margin: 0; padding: 0; list-style: none; }
+.more { width: 100%; }
+
+.problem { position: relative; display: grid; gap: 2px; margin: 0; padding: 9px 0 9px 24px; }
+.problem + .problem { border-top: 1px solid var(--border); }
+.rank { position: absolute; top: 9px; color: var(--muted-foreground); font-weight: 650; }
+.heading, .foot { display: flex; align-items: center; justify-content: space-between; gap: 0 12px; }
+.heading strong { white-space: nowrap; }
+.title { min-height: 0; padding: 0; font-weight: 650; text-align: start; }
+.title:hover { color: var(--primary-text); text-decoration: underline; }
+
+.facts, .foot { flex-wrap: wrap; color: var(--muted-foreground); font-size: 12px; }
+.facts { display: flex; align-items: center; gap: 0 8px; }
+.kind { display: inline-flex; align-items: center; gap: 4px; color: var(--cause-text); font-weight: 600; }
+.members { font: 11px / 1.5 var(--mono); }
+.split-up { margin-inline-end: auto; }
+
+.meter { display: flex; height: 6px; margin-block: 3px; overflow: hidden; border-radius: 3px; background: var(--secondary); }
+.meter i { background: var(--cause); transition: width 0.25s; }
+.meter .waiting { opacity: 0.5; }

@@ -1,0 +1,72 @@
+// The likely problems behind the failures that are showing, costliest first.
+import ../board
+import ../rules/filter { Filter }
+import ../rules/problems { Problem }
+import ../rules/totals { Totals }
+import ./cause_icon { CauseIcon }
+import ./words
+
+const short_list = 7
+
+pub view ProblemList() {
+  var shows_all = false
+  live widened = Filter { ..board.filter, tests: [], machines: [], causes: [] }
+
+  <section class="panel" aria-label="Problems">
+    <header>
+      <h2>"Fix these first"</h2>
+      if @widened != board.filter {
+        <button class="link" on.click={board.show(@widened)}>"Show all problems"</button>
+      }
+    </header>
+    if board.problems.is_empty() {
+      <p class="empty">"Nothing failed here, so there's nothing to fix."</p>
+    }
+    <ol>
+      for place, problem in board.problems if @shows_all or place < short_list key problem.suspect {
+        <ProblemRow place={place} problem={problem}/>
+      }
+    </ol>
+    if board.problems.size > short_list {
+      <button class="ghost small more" on.click={@shows_all = not @shows_all}>
+        if @shows_all { "Show fewer" } else { "Show {board.problems.size - short_list} more" }
+      </button>
+    }
+  </section>
+}
+
+view ProblemRow(place: Int, problem: Problem) {
+  live totals = Totals(problem.failures)
+  live cause = problem.suspect.cause()
+  live worst = board.problems.first()?.minutes() else 0
+
+  <li class="problem cause-{@cause.name}">
+    <span class="rank">"{place + 1}"</span>
+    <div class="heading">
+      <button class="plain title" on.click={board.show(problem.singled_out(board.filter))}>
+        {words.title(problem)}
+      </button>
+      <strong>{words.minutes(@totals.minutes)}</strong>
+    </div>
+    <p class="facts">
+      <span class="kind"><CauseIcon cause={@cause}/>{@cause.label}</span>
+      if problem.days() is some(days) {
+        <span class="reach">
+          "{problem.commit_count().with_noun("commit", "commits")}, {words.dates(days)}"
+        </span>
+      }
+    </p>
+    if @cause != :bad_machine and problem.tests().size > 1 {
+      <p class="members">{problem.tests().map(test => Text(test.name)).join(" + ")}</p>
+    }
+    <div class="meter" aria-hidden="true">
+      <i class="waiting" style.width="{words.share(@totals.waiting, @worst)}%"></i>
+      <i style.width="{words.share(@totals.rerunning, @worst)}%"></i>
+    </div>
+    <div class="foot">
+      <span class="split-up">
+        "{@totals.waiting.with_commas()} waiting, {@totals.rerunning.with_commas()} rerunning"
+      </span>
+    </div>
+  </li>
+}

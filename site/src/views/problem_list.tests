@@ -1,0 +1,47 @@
+import test_tabs { css, open_tab }
+import ../model
+
+with test_tabs
+
+test "the search tests are one problem, with their joint figures" {
+  own = model.entries().filter(it => it.test.area == "search" and it.cause == :unreliable)
+  waiting = own.sum(it => it.waiting).with_commas()
+  rerunning = own.sum(it => it.rerunning).with_commas()
+  dates = "{model.date(own[0].day)} – {model.date(own[own.size - 1].day)}"
+
+  tab = open_tab("/")
+  expect tab.texts(
+    css(".problem:first-child :is(.title, strong, .kind, .reach, .members, .split-up)")
+  )
+    == [
+      "3 search tests",
+      model.cost_text(own),
+      "Unreliable test",
+      "{Set.of(own.map(it => it.hash)).size} commits, {dates}",
+      "autocomplete + facets + reindex",
+      "{waiting} waiting, {rerunning} rerunning",
+    ]
+}
+
+test "the whole list is in order, and adds up to the total" {
+  tab = open_tab("/")
+  expect tab.count(css(".problem")) == 7
+  tab.click(css(".more"))
+  minutes = tab.texts(css(".problem strong")).map(text => model.number_in(text))
+  expect minutes.reversed().is_sorted() and minutes.sum() == model.cost(model.entries())
+}
+
+test "clicking a problem leaves just its minutes on the board" {
+  tab = open_tab("/?days=0-90&only=main")
+  tab.click(css(".more"))
+  for place, minutes in tab.texts(css(".problem strong")).first_items(12) {
+    tab.click(css(".problem:nth-child({place + 1}) .title"))
+    expect tab.texts(css(".total strong, .problem strong")) == [minutes, minutes]
+    tab.click("Show all problems")
+  }
+}
+
+test "dates with no failures have nothing to fix" {
+  tab = open_tab("/?days=0-0&only=labels")
+  expect tab.is_visible("Nothing failed here, so there's nothing to fix.")
+}
