@@ -65,20 +65,20 @@ pub fn plant(edit rng: Rng) -> List<Fault> {
   var faults = List<Fault>()
   for place, (story, tests) in rng.sample(weak_spots, 6) {
     // A few tests cause most of the trouble, and some of them only for part of the time.
-    chance = [0.11, 0.15, 0.045, 0.1, 0.02, 0.05][place] * (0.8 + 0.4 * rng.float())
+    chance = [0.07, 0.11, 0.025, 0.06, 0.012, 0.035][place] * (0.8 + 0.4 * rng.float())
     days = if place % 2 == 0 { all_days } else { spell(edit rng, 25, 55) }
     faults.push(Fault { story, cause: :unreliable, tests, chance, days })
   }
 
   for (story, tests) in rng.sample(bugs, 6) {
-    days = spell(edit rng, 2, 3)
+    days = spell(edit rng, 2, 4)
     branch = Branch.all[rng.below(Branch.all.size)]
     faults.push(Fault { story, cause: :breakage, tests, chance: 1.0, days, branches: [branch] })
   }
 
   stories = rng.sample(ailments, 2)
   for place, machine in rng.sample(Machine.all, 2) {
-    days = spell(edit rng, 3, 9)
+    days = spell(edit rng, 4, 12)
     faults.push(Fault {
       story: stories[place],
       cause: :bad_machine,
