@@ -5,8 +5,6 @@
 :root {
   --font-size: 14px;
   --page-gap: 12px;
-  --passed: light-dark(#cfe9dc, #1f3d35);
-  --hidden-failure: light-dark(#9aa5ad, #66727b);
   --mono: ui-monospace, "SF Mono", Menlo, Consolas, "DejaVu Sans Mono", monospace;
 }
 
@@ -16,6 +14,8 @@ body { background: light-dark(#f3f5f7, #0d1114); }
 .cause-unreliable { --cause: light-dark(#eda112, #f5b53d); --cause-text: light-dark(#8f5a00, #f5b53d); }
 .cause-breakage { --cause: light-dark(#d92b45, #f9566b); --cause-text: light-dark(#bd1d36, #ff8494); }
 .cause-bad_machine { --cause: light-dark(#5b54e0, #8f8bff); --cause-text: light-dark(#4c45cc, #a9a6ff); }
+.other-cause { --cause: light-dark(#9aa5ad, #66727b); }
+.pass { --cause: light-dark(#cfe9dc, #1f3d35); }
 .cause-icon { display: inline-flex; color: var(--cause-text); }
 
 .board {

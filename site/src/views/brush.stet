@@ -4,26 +4,26 @@ import ./words
 // The columns where a drag began, and where it is now.
 pub data Stroke { from: Int, to: Int }
 
+pub fn column_at(event: PointerEvent, count: Int) -> Int {
+  (event.x / max(event.width, 1.0) * F64(count)).floor().to_int_clamped(0, count - 1)
+}
+
 // `on.move` hears the stroke as it grows, and then none when it ends or is abandoned. `on.pick`
 // only hears one that's completed.
 pub view Brush(count: Int, is_marked: Bool, children: view(), on.move: Stroke?, on.pick: Stroke) {
   var stroke: Stroke? = none
   var pointer = 0
 
-  fn column_at(event: PointerEvent) -> Int {
-    (event.x / max(event.width, 1.0) * F64(count)).floor().to_int_clamped(0, count - 1)
-  }
-
   fn begin(event: PointerEvent) {
     if event.button != 0 { return }
     @pointer = event.id
-    @stroke = Stroke { from: column_at(event), to: column_at(event) }
+    @stroke = Stroke { from: column_at(event, count), to: column_at(event, count) }
   }
 
   fn extend(event: PointerEvent) {
     held = @stroke else return
-    if event.id != @pointer or held.to == column_at(event) { return }
-    @stroke = Stroke { from: held.from, to: column_at(event) }
+    if event.id != @pointer or held.to == column_at(event, count) { return }
+    @stroke = Stroke { from: held.from, to: column_at(event, count) }
     on.move(@stroke)
   }
 
@@ -37,6 +37,12 @@ pub view Brush(count: Int, is_marked: Bool, children: view(), on.move: Stroke?, 
   fn let_go() {
     @stroke = none
     on.move(none)
+  }
+
+  task abandon_if_columns_change {
+    restart on count
+
+    let_go()
   }
 
   task abandon_on_escape {

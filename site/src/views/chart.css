@@ -8,6 +8,7 @@
 .bars {
   display: flex;
   height: var(--plot-height);
+  contain: size layout;
   background: linear-gradient(var(--border) 1px, transparent 0) 0 0 / 100% 50%;
   box-shadow: 0 1px var(--input);
 }

@@ -23,8 +23,7 @@ pub view Chart() {
   <div class="chart">
     <ChartKey/>
     <div class="plot">
-      // The key ends a drag if the columns change under it.
-      <Brush key={board.filter} count={board.columns.size} is_marked={true} on.pick={zoom(value)}>
+      <Brush count={board.columns.size} is_marked={true} on.pick={zoom(value)}>
         <div class="bars">
           for place, column in board.columns key place { <Bar column={column}/> }
         </div>

@@ -93,3 +93,12 @@ test "the timeline draws every day of what's chosen, whatever the dates" {
     expect (heights[day] - lost[day] / minutes_per_pixel).abs() < 0.1
   }
 }
+
+test "going Back in the middle of a drag on the chart abandons it" {
+  tab = open_tab("/?days=10-29")
+  tab.click("Show all dates")
+  start_drag(tab, chart, 100, 90)
+  tab.back()
+  tab.pointer_up()
+  expect shows_days(tab, 10, 29)
+}

@@ -1,0 +1,81 @@
+// One row of the grid. Its name filters the board, and a cursor describes one cell at a time.
+import ../board
+import ../rules/choice { Choice }
+import ../rules/grid { Row, row_for }
+import ./brush { column_at }
+import ./shapes
+import ./words
+
+pub view Strip(choice: Choice) {
+  live row = row_for(choice, board.columns)
+  live is_chosen = board.chosen.has(choice)
+
+  <div class="strip" class.chosen={@is_chosen} role="group" aria-label="{choice.label()} runs">
+    <button class="plain name" aria-pressed={@is_chosen} on.click={board.toggle(choice)}>
+      {choice.label()}
+    </button>
+    <Cells choice={choice} row={@row} count={board.columns.size}/>
+    <span class="lost" class.muted={@row.minutes == 0}>{words.minutes(@row.minutes)}</span>
+  </div>
+}
+
+view Cells(choice: Choice, row: Row, count: Int) {
+  var pointed = 0
+
+  // The columns may have become fewer since the cursor was put there.
+  live place = min(@pointed, count - 1)
+  live tip = describe(choice, row, @place)
+  live id: HtmlName = "cursor-{choice.id()}"
+
+  fn jump_to(next: Int?) {
+    @pointed = next else return
+    Window.focus(@id)
+  }
+
+  <div
+    class="cells"
+    on.mousemove={@pointed = column_at(event, count)}
+    on.pointerdown={@pointed = column_at(event, count)}
+  >
+    // A branch or a machine collects every test's failures, so it takes more to stand out.
+    <Marks row={row} count={count} strong_percent={if choice is :test(_) { 16 } else { 70 }}/>
+    // The key makes each cell a new element, which gets a new tooltip.
+    <button
+      key={@place}
+      id={@id}
+      class="plain cursor"
+      aria-label={@tip}
+      data-tip={@tip}
+      style.left="{words.share(@place, count)}%"
+      style.width="{words.share(1, count)}%"
+      on.keydown.left.prevent={jump_to(row.failed.last_where(cell => cell.place < @place)?.place)}
+      on.keydown.right.prevent={jump_to(row.failed.first_where(cell => cell.place > @place)?.place)}
+    ></button>
+  </div>
+}
+
+view Marks(row: Row, count: Int, strong_percent: Int) {
+  <svg viewBox="0 0 {count} 1" preserveAspectRatio="none" aria-hidden="true">
+    <path class="pass" d={shapes.passes(row)}/>
+    for ink, path in shapes.failures(row, strong_percent) {
+      match ink.cause {
+        some(cause) => <path class="cause-{cause.name} strength-{ink.strength}" d={path}/>
+        none => <path class="other-cause strength-{ink.strength}" d={path}/>
+      }
+    }
+  </svg>
+}
+
+fn describe(choice: Choice, row: Row, place: Int) -> Text {
+  column = board.columns.get(place) else return ""
+  "{choice.label()}, {words.column(column, board.ledger.commits)}: {outcome(row, place)}"
+}
+
+fn outcome(row: Row, place: Int) -> Text {
+  if row.passed.has(place) { return "passed" }
+
+  cell = row.failed.first_where(it => it.place == place) else return "no runs"
+  causes = cell.causes.map(cause => cause.label.lower_ascii()).join(", ")
+  how_often = if cell.runs == 1 { "" } else { " {cell.failed_runs} of {cell.runs} runs" }
+  "failed{how_often} ({if causes.is_empty() { "another cause" } else { causes }})"
+}

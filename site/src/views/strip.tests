@@ -1,0 +1,54 @@
+import test_tabs { BrowserTab, css, open_tab, role, wait }
+import ../model
+import ../rules/cause { Cause }
+
+with test_tabs
+
+const facets = "[aria-label='search/facets runs']"
+
+fn has_mark(tab: BrowserTab, path: Str, place: Int) -> Bool {
+  target = css("{facets} {path}")
+  tab.count(target) == 1 and (tab.attribute(target, "d") else "").contains("M{place}.")
+}
+
+test "a day is green, or has the color of each cause that the test failed for" {
+  entries = model.entries().filter(it => it.test == :facets)
+  tab = open_tab("/?days=14-41")
+  for day in 14..42 {
+    own = entries.filter(it => it.day == day)
+    expect has_mark(tab, ".pass", day - 14) == own.is_empty()
+    for cause in Cause.all {
+      is_drawn = [1, 2, 3].any(it => has_mark(tab, ".cause-{cause.name}.strength-{it}", day - 14))
+      expect is_drawn == own.any(it => it.cause == cause)
+    }
+  }
+}
+
+test "the arrow keys go from failure to failure, and describe each" {
+  entries = model.entries().filter(it => it.test == :facets and 0 < it.day < 28)
+  commits = model.commits()
+  cursor = css("{facets} .cursor")
+  tab = open_tab("/")
+  tab.focus(cursor)
+  for day, own in entries.group_by(it => it.day) {
+    tab.press("right")
+    runs = commits.filter(it => it.day == day).flat_map(it => it.runs).size
+    causes = Cause.all.filter(cause => own.any(it => it.cause == cause))
+    listed = causes.map(cause => cause.label.lower_ascii()).join(", ")
+    expect tab.name_of(cursor)
+      == "search/facets, {model.date(day)}: failed {own.size} of {runs} runs ({listed})"
+  }
+}
+
+test "pointing at a cell describes it, even after the grid has shrunk" {
+  cells = css("[aria-label='shipping/labels runs'] .cells")
+  tab = open_tab("/?only=labels")
+  width = tab.bounding_box(cells).width
+  tab.point_at(cells, width - 3.0, 5.0)
+  tab.point_at(cells, width - 2.0, 6.0)
+  wait(1s)
+  expect tab.texts(role(:tooltip)) == ["shipping/labels, Dec 20: passed"]
+
+  tab.type("Last day", "9")
+  expect tab.is_visible("shipping/labels, Sep 9: passed")
+}
