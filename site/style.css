@@ -45,3 +45,6 @@ body { background: light-dark(#f3f5f7, #0d1114); }
 @media (max-width: 1120px) {
   .workbench { grid-template-columns: minmax(0, 1fr); }
 }
+
+.dialog-heading { display: flex; flex-wrap: nowrap; align-items: start; justify-content: space-between; gap: 12px; margin-bottom: 12px; }
+.dialog-heading button { flex: none; }

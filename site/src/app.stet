@@ -4,6 +4,7 @@ import widgets/tooltips
 import ./board
 import ./rules/filter { all_days }
 import ./views/builds_panel { BuildsPanel }
+import ./views/evidence_sheet { EvidenceSheet }
 import ./views/problem_list { ProblemList }
 import ./views/summary { Summary }
 import ./views/words
@@ -18,6 +19,7 @@ view Page() {
       <BuildsPanel/>
       <ProblemList/>
     </div>
+    <EvidenceSheet/>
     <tooltips.Tooltips delay={100ms}/>
   </main>
 }

@@ -3,7 +3,7 @@ import ./cause { Cause }
 import ./choice { Choice, with_choices }
 import ./columns { Column }
 import ./filter { Filter }
-import ./ledger { lost_minutes }
+import ./ledger { Failure, lost_minutes }
 
 // A cell in which something failed. `causes` is empty if the filter hides all of them.
 pub data Cell { key place: Int, runs: Int, failed_runs: Int, causes: List<Cause> }
@@ -31,4 +31,10 @@ pub fn row_for(choice: Choice, columns: [Column]) -> Row {
   }
 
   row
+}
+
+// The failures behind a cell, including any that are muted.
+pub fn failures_in(choice: Choice, column: Column) -> List<Failure> {
+  own = with_choices(Filter {}, [choice])
+  (column.failures + column.muted).filter(failure => own.shows(failure))
 }

@@ -2,6 +2,7 @@ header { display: flex; align-items: baseline; justify-content: space-between; m
 header h2 { font-size: 16px; }
 header button { font-size: 12px; }
 ol { margin: 0; padding: 0; list-style: none; }
+.examples { margin-top: 16px; }
 .more { width: 100%; }
 
 .problem { position: relative; display: grid; gap: 2px; margin: 0; padding: 9px 0 9px 24px; }

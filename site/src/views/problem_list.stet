@@ -1,12 +1,17 @@
 // The likely problems behind the failures that are showing, costliest first.
 import ../board
+import ../rules/evidence { exhibits }
 import ../rules/filter { Filter }
 import ../rules/problems { Problem }
 import ../rules/totals { Totals }
 import ./cause_icon { CauseIcon }
+import ./evidence_sheet { ExhibitCard, show_evidence }
 import ./words
 
 const short_list = 7
+
+// A list as short as this leaves room for examples.
+const few_problems = 3
 
 pub view ProblemList() {
   var shows_all = false
@@ -27,12 +32,22 @@ pub view ProblemList() {
         <ProblemRow place={place} problem={problem}/>
       }
     </ol>
+    if board.problems.size <= few_problems { <CostliestCommits/> }
     if board.problems.size > short_list {
       <button class="ghost small more" on.click={@shows_all = not @shows_all}>
         if @shows_all { "Show fewer" } else { "Show {board.problems.size - short_list} more" }
       </button>
     }
   </section>
+}
+
+view CostliestCommits() {
+  live costliest = exhibits(board.failures, board.ledger).first_items(2).list()
+
+  if not @costliest.is_empty() {
+    <header class="examples"><h2>"Costliest commits"</h2></header>
+  }
+  for exhibit in @costliest { <ExhibitCard exhibit={exhibit}/> }
 }
 
 view ProblemRow(place: Int, problem: Problem) {
@@ -67,6 +82,13 @@ view ProblemRow(place: Int, problem: Problem) {
       <span class="split-up">
         "{@totals.waiting.with_commas()} waiting, {@totals.rerunning.with_commas()} rerunning"
       </span>
+      <button
+        class="link show-evidence"
+        aria-label="Evidence for problem {place + 1}"
+        on.click={show_evidence(words.title(problem), problem.failures)}
+      >
+        "Evidence"
+      </button>
     </div>
   </li>
 }

@@ -37,6 +37,7 @@ test "clicking a problem leaves just its minutes on the board" {
   for place, minutes in tab.texts(css(".problem strong")).first_items(12) {
     tab.click(css(".problem:nth-child({place + 1}) .title"))
     expect tab.texts(css(".total strong, .problem strong")) == [minutes, minutes]
+    expect tab.is_visible("Costliest commits") and tab.count(css(".exhibit")) > 0
     tab.click("Show all problems")
   }
 }

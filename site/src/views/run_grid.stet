@@ -7,7 +7,11 @@ import ./strip { Strip }
 
 pub view RunGrid() {
   <div class="run-grid">
-    <Section title="Tests" widened={Filter { ..board.filter, tests: [] }}>
+    <Section
+      title="Tests"
+      hint="Click a name to filter, or a failure for its evidence."
+      widened={Filter { ..board.filter, tests: [] }}
+    >
       for place, group in board.test_groups key place {
         <div class.group={group.size > 1}>
           for test in group if allows(board.filter.tests, test) { <Strip choice={:test(test)}/> }
@@ -36,7 +40,7 @@ pub view RunGrid() {
 }
 
 // `widened` is the board's filter with all of this section's rows let through.
-view Section(title: Str, widened: Filter, children: view()) {
+view Section(title: Str, widened: Filter, hint: Str = "", children: view()) {
   <div class="section">
     <header>
       <h3>{title}</h3>
@@ -45,6 +49,7 @@ view Section(title: Str, widened: Filter, children: view()) {
           "Show all {title.lower_ascii()}"
         </button>
       }
+      <small class="muted">{hint}</small>
     </header>
     children()
   </div>

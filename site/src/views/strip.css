@@ -14,6 +14,7 @@ path { fill: var(--cause); }
 .strength-2 { fill-opacity: 0.72; }
 
 .cursor { position: absolute; top: 0; height: 100%; min-width: 0; min-height: 0; padding: 0; border-radius: 1px; background: none; }
+.cursor.idle { cursor: default; }
 .cells:hover .cursor { outline: 1.5px solid var(--foreground); }
 
 @media (max-width: 760px) {

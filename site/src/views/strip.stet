@@ -1,8 +1,9 @@
 // One row of the grid. Its name filters the board, and a cursor describes one cell at a time.
 import ../board
 import ../rules/choice { Choice }
-import ../rules/grid { Row, row_for }
+import ../rules/grid { Row, failures_in, row_for }
 import ./brush { column_at }
+import ./evidence_sheet { show_evidence }
 import ./shapes
 import ./words
 
@@ -24,7 +25,7 @@ view Cells(choice: Choice, row: Row, count: Int) {
 
   // The columns may have become fewer since the cursor was put there.
   live place = min(@pointed, count - 1)
-  live tip = describe(choice, row, @place)
+  live tip = "{heading(choice, @place)}: {outcome(row, @place)}"
   live id: HtmlName = "cursor-{choice.id()}"
 
   fn jump_to(next: Int?) {
@@ -32,8 +33,14 @@ view Cells(choice: Choice, row: Row, count: Int) {
     Window.focus(@id)
   }
 
+  fn open_cell() {
+    column = board.columns[@place]
+    show_evidence(heading(choice, @place), failures_in(choice, column))
+  }
+
   <div
     class="cells"
+    on.click={open_cell()}
     on.mousemove={@pointed = column_at(event, count)}
     on.pointerdown={@pointed = column_at(event, count)}
   >
@@ -44,6 +51,7 @@ view Cells(choice: Choice, row: Row, count: Int) {
       key={@place}
       id={@id}
       class="plain cursor"
+      class.idle={not row.failed.any(cell => cell.place == @place)}
       aria-label={@tip}
       data-tip={@tip}
       style.left="{words.share(@place, count)}%"
@@ -66,9 +74,9 @@ view Marks(row: Row, count: Int, strong_percent: Int) {
   </svg>
 }
 
-fn describe(choice: Choice, row: Row, place: Int) -> Text {
+fn heading(choice: Choice, place: Int) -> Text {
   column = board.columns.get(place) else return ""
-  "{choice.label()}, {words.column(column, board.ledger.commits)}: {outcome(row, place)}"
+  "{choice.label()}, {words.column(column, board.ledger.commits)}"
 }
 
 fn outcome(row: Row, place: Int) -> Text {

@@ -1,0 +1,87 @@
+import test_tabs { css, open_tab }
+import ../model
+import ../rules/ledger { Ledger }
+import ../rules/project { Test }
+import ../rules/samples
+
+test "each verdict gives its own reason" {
+  failing = samples.run(:birch, [:login])
+  cases: List<(Commit, Text)> = [
+    (samples.flipped(:birch, [:login]), "the same code both failed and passed."),
+    (samples.commit([failing]), "nobody reran this commit"),
+    (samples.commit([failing, failing]), "it failed 2 times out of 2."),
+    (samples.flipped(:birch, Test.all), "birch was having a bad day"),
+  ]
+  for (commit, expected) in cases {
+    expect reason(Ledger(List.filled(3, commit)).failures[0], commit).starts_with(expected)
+  }
+}
+
+test "a problem's evidence starts with its costliest commit, hidden runs included" with test_tabs {
+  entries = model.entries()
+  own = entries.filter(
+    it => it.test == :facets and it.machine == :atlas and it.cause == :unreliable
+  )
+  by_commit = own.group_by(it => it.hash).values().sorted_by(it => -model.cost(it))
+  hash = by_commit[0][0].hash
+  commit = model.commits().first_where(it => it.hash == hash) else panic("no such commit")
+
+  tab = open_tab("/?only=facets.atlas")
+  tab.click(css(".problem:first-child .show-evidence"))
+  expect tab.has_text(
+    css("dialog hgroup"),
+    "{model.cost_text(own)} lost on {by_commit.size} commits.",
+  )
+  expect tab.texts(css("dialog code")) == by_commit[..10].map(it => it[0].hash)
+
+  first = "dialog .exhibit:first-of-type"
+  steps = tab.texts(css("{first} .what"))
+  expect steps.size == commit.runs.size
+  for attempt, run in commit.runs {
+    outcome = if run.failed.is_empty() { "passed" } else { "failed" }
+    expect steps[attempt] == "Run {attempt + 1} {outcome} on {run.machine.name}"
+  }
+
+  expect tab.texts(css("{first} .run:not(:first-child) small"))
+    == commit.runs[1..].map(run => "waited {run.waiting} min, ran {run.running} min")
+  expect tab.texts(css("{first} .test"))
+    == entries.filter(it => it.hash == hash).map(it => "{it.test.name} {model.cost_text([it])}")
+  expect tab.count(css("{first} .asked")) == by_commit[0].size
+
+  tab.click("Show more commits")
+  expect tab.count(css("dialog .exhibit")) == min(by_commit.size, 20)
+}
+
+test "a failed cell opens its own evidence, and a green one opens nothing" with test_tabs {
+  entries = model.entries().filter(it => it.test == :upload)
+  own = entries.filter(it => it.day == entries[0].day)
+  tab = open_tab("/")
+  tab.press_in(css("#cursor-upload"), "enter")
+  expect tab.count(css("dialog")) == 0
+
+  tab.press("right")
+  tab.press("enter")
+  expect tab.texts(css("dialog h2")) == ["media/upload, {model.date(own[0].day)}"]
+  expect Set.of(tab.texts(css("dialog code"))) == Set.of(own.map(it => it.hash))
+  tab.click("Close")
+  expect tab.count(css("dialog")) == 0
+}
+
+test "a mouse can open a cell too" with test_tabs {
+  day = model.entries().filter(it => it.test == :upload)[0].day
+  cells = css("[aria-label='media/upload runs'] .cells")
+  tab = open_tab("/?only=upload")
+  tab.point_at(cells, tab.bounding_box(cells).width * (F64(day) + 0.5) / 112.0, 5.0)
+  tab.pointer_down()
+  tab.pointer_up()
+  expect tab.texts(css("dialog h2")) == ["media/upload, {model.date(day)}"]
+}
+
+test "going Back to another history closes the evidence" with test_tabs {
+  tab = open_tab("/")
+  tab.click("New history")
+  tab.click(css(".problem:first-child .show-evidence"))
+  expect tab.count(css("dialog")) == 1
+  tab.back()
+  expect tab.count(css("dialog")) == 0
+}
