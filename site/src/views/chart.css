@@ -2,6 +2,7 @@
 .chart-key { display: grid; align-content: start; justify-items: start; gap: 7px; }
 .chart-key .legend { flex-direction: column; gap: 0; }
 .segmented button { padding-inline: 8px; font-size: 12px; }
+.saved { --cause: repeating-linear-gradient(0deg, var(--success-mark) 0 1px, var(--success-soft) 1px 3px); }
 .waiting { --cause: light-dark(#8cc7d6, #357f93); }
 .rerunning { --cause: light-dark(#16708a, #8fd6e8); }
 

@@ -1,5 +1,6 @@
 // The chart of lost minutes, with a stacked bar for each of the board's columns.
 import ../board
+import ../plan
 import ../rules/cause { Cause }
 import ../rules/columns { Column }
 import ../rules/filter { Span }
@@ -60,26 +61,26 @@ view ChartKey() {
           <li class="rerunning">"Rerunning"</li>
         }
       }
+      if not plan.fixed.is_empty() { <li class="saved">"Saved by your fixes"</li> }
     </ul>
   </div>
 }
 
 view Bar(column: Column) {
-  live totals = Totals(column.failures)
-  live tip = "{words.column(column, board.ledger.commits)}: {words.minutes(@totals.minutes)} lost"
+  live lost = lost_minutes(column.failures)
+  live left = Totals(column.failures.filter(failure => not plan.repairs.spares(failure)))
+  live tip = "{words.column(column, board.ledger.commits)}: {words.minutes(@lost)} lost"
 
   <div class="bar" role="img" aria-label={@tip} data-tip={@tip}>
     match @split {
       :by_cause => for cause in Cause.all {
-        <i
-          class="cause-{cause.name}"
-          style.height="{words.share(@totals.lost_to(cause), @top)}%"
-        ></i>
+        <i class="cause-{cause.name}" style.height="{words.share(@left.lost_to(cause), @top)}%"></i>
       }
       :by_activity => {
-        <i class="waiting" style.height="{words.share(@totals.waiting, @top)}%"></i>
-        <i class="rerunning" style.height="{words.share(@totals.rerunning, @top)}%"></i>
+        <i class="waiting" style.height="{words.share(@left.waiting, @top)}%"></i>
+        <i class="rerunning" style.height="{words.share(@left.rerunning, @top)}%"></i>
       }
     }
+    <i class="saved" style.height="{words.share(@lost - @left.minutes, @top)}%"></i>
   </div>
 }

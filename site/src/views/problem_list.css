@@ -17,6 +17,9 @@ ol { margin: 0; padding: 0; list-style: none; }
 .facts { display: flex; align-items: center; gap: 0 8px; }
 .kind { display: inline-flex; align-items: center; gap: 4px; color: var(--cause-text); font-weight: 600; }
 .members { font: 11px / 1.5 var(--mono); }
+.show-evidence, .fix { font-size: 12px; }
+.fix { display: flex; align-items: center; gap: 5px; margin: 0; color: var(--foreground); }
+.fix input { margin: 0; }
 .split-up { margin-inline-end: auto; }
 
 .meter { display: flex; height: 6px; margin-block: 3px; overflow: hidden; border-radius: 3px; background: var(--secondary); }

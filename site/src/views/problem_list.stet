@@ -1,11 +1,13 @@
 // The likely problems behind the failures that are showing, costliest first.
 import ../board
+import ../plan
 import ../rules/evidence { exhibits }
 import ../rules/filter { Filter }
 import ../rules/problems { Problem }
 import ../rules/totals { Totals }
 import ./cause_icon { CauseIcon }
 import ./evidence_sheet { ExhibitCard, show_evidence }
+import ./savings { Savings }
 import ./words
 
 const short_list = 7
@@ -26,6 +28,8 @@ pub view ProblemList() {
     </header>
     if board.problems.is_empty() {
       <p class="empty">"Nothing failed here, so there's nothing to fix."</p>
+    } else {
+      <Savings/>
     }
     <ol>
       for place, problem in board.problems if @shows_all or place < short_list key problem.suspect {
@@ -89,6 +93,15 @@ view ProblemRow(place: Int, problem: Problem) {
       >
         "Evidence"
       </button>
+      <label class="fix">
+        <input
+          type="checkbox"
+          aria-label="Fix problem {place + 1}"
+          checked={plan.fixed.has(problem.suspect)}
+          on.change={plan.set_fixed(problem.suspect, checked)}
+        />
+        "Fix"
+      </label>
     </div>
   </li>
 }

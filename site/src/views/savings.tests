@@ -1,0 +1,57 @@
+import test_tabs { css, open_tab }
+import ../model
+import ../rules/history { Commit }
+
+with test_tabs
+
+// Replays a commit without the search tests' unreliable failures, and adds up the runs left over.
+fn saved_on(commit: Commit, entries: [model.Entry]) -> Int {
+  if commit.runs.size == 1 { return 0 }
+
+  left = entries.filter(
+    it => it.hash == commit.hash and not (it.test.area == "search" and it.cause == :unreliable)
+  )
+  for attempt in 0..commit.runs.size {
+    if left.all(it => it.attempt != attempt) {
+      return commit.runs[attempt + 1..].sum(run => run.waiting + run.running)
+    }
+  }
+
+  0
+}
+
+test "ticking the top problem shows what it would save, in words and on the chart" {
+  entries = model.entries()
+  saved = model.commits().sum(commit => saved_on(commit, entries))
+  percent = 100.0 * F64(saved) / F64(model.cost(entries))
+
+  tab = open_tab("/")
+  tab.click("Fix problem 1")
+  expect tab.texts(css(".savings p")) == [
+    "Fixing 1 problem would have saved {saved.with_commas()} min, or {percent.to_fixed(0)}% of those shown.",
+  ]
+  expect tab.texts(css(".total strong")) == [model.cost_text(entries)]
+
+  drawn = tab.bounding_boxes(css(".bar .saved")).sum(box => box.height)
+  whole = tab.bounding_boxes(css(".bar i")).sum(box => box.height)
+  expect (100.0 * drawn / whole - percent).abs() < 0.1
+}
+
+test "a tick stays with its problem through a filter, but not into a new history" {
+  tab = open_tab("/")
+  tab.click("Fix problem 1")
+  tab.click(css(".tile.cause-breakage"))
+  expect not tab.is_checked("Fix problem 1")
+  tab.click("Clear filters")
+  expect tab.is_checked("Fix problem 1") and tab.is_visible("Untick all")
+  tab.click("New history")
+  expect not tab.is_visible("Untick all")
+}
+
+test "ticks can be taken back, one at a time or all at once" {
+  tab = open_tab("/")
+  for place in [1, 2, 1] { tab.click("Fix problem {place}") }
+  expect tab.has_text(css(".savings"), "Fixing 1 problem ")
+  tab.click("Untick all")
+  expect not tab.is_checked("Fix problem 2")
+}
