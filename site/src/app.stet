@@ -7,6 +7,7 @@ import ./views/builds_panel { BuildsPanel }
 import ./views/evidence_sheet { EvidenceSheet }
 import ./views/problem_list { ProblemList }
 import ./views/summary { Summary }
+import ./views/test_table { TestTable }
 import ./views/words
 
 const config = site.Config { base: "./" }
@@ -19,6 +20,7 @@ view Page() {
       <BuildsPanel/>
       <ProblemList/>
     </div>
+    <TestTable/>
     <EvidenceSheet/>
     <tooltips.Tooltips delay={100ms}/>
   </main>
