@@ -3,6 +3,7 @@ import site
 import widgets/tooltips
 import ./board
 import ./rules/filter { all_days }
+import ./views/answer_key { AnswerKey }
 import ./views/builds_panel { BuildsPanel }
 import ./views/evidence_sheet { EvidenceSheet }
 import ./views/problem_list { ProblemList }
@@ -27,6 +28,7 @@ view Page() {
 }
 
 view Masthead() {
+  var shows_answers = false
   live commits = board.ledger.commits.size.with_commas()
   live runs = board.ledger.commits.sum(commit => Int(commit.runs.size)).with_commas()
 
@@ -38,9 +40,13 @@ view Masthead() {
       </p>
     </hgroup>
     <div class="row">
+      <button class="ghost" on.click={@shows_answers = true}>
+        <Icon name={icons.key_round}/>"Answer key"
+      </button>
       <button class="primary" on.click={board.invent_another()}>
         <Icon name={icons.shuffle}/>"New history"
       </button>
     </div>
   </header>
+  if @shows_answers { <AnswerKey on.close={@shows_answers = false}/> }
 }

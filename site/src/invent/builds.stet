@@ -4,7 +4,12 @@ import ../rules/history { Commit, Day, Run, day_count }
 import ../rules/project { Branch, Machine, Test }
 import ./faults { Fault }
 
-pub data Invention { faults: List<Fault>, commits: List<Commit> }
+// `culprits` says which of the faults was behind each failure, by its commit, attempt and test.
+pub data Invention {
+  faults: List<Fault>,
+  commits: List<Commit> = [],
+  culprits: Map<(Size, Size, Test), Int> = Map(),
+}
 
 const authors: List<Text> = [
   "Amara", "Bao", "Carmen", "Dmitri", "Esi", "Farid", "Greta", "Hiro", "Ines",
@@ -28,41 +33,57 @@ const max_runs = 6
 
 pub fn invent(seed: Int) -> Invention {
   var rng = random.new(seed)
-  planted = faults.plant(edit rng)
-
-  var commits = List<Commit>()
+  var invention = Invention { faults: faults.plant(edit rng) }
   for day in 0..day_count {
     count = if day % 7 < 5 { rng.between(20, 30) } else { rng.between(2, 5) }
-    for _ in 0..count { commits.push(invent_commit(edit rng, planted, day)) }
+    for _ in 0..count { invention.add_commit(edit rng, day) }
   }
 
-  Invention { faults: planted, commits }
+  invention
 }
 
-fn invent_commit(edit rng: Rng, planted: [Fault], day: Day) -> Commit {
+fn Invention.add_commit(edit self, edit rng: Rng, day: Day) {
   branch = Branch.all[rng.weighted(branch_weights) else panic("the weights are positive")]
 
   var runs = List<Run>()
   while runs.is_empty() or is_retried(edit rng, runs) {
     machine = pick_machine(edit rng, runs.last()?.machine)
-    runs.push(invent_run(edit rng, planted, day, branch, machine))
+    struck = strikes(edit rng, @faults, day, branch, machine)
+    for test, fault in struck { @culprits[(@commits.size, runs.size, test)] = fault }
+    runs.push(timed_run(edit rng, machine, Test.all.filter(test => struck.has(test))))
   }
 
   hash = rng.below(0x1000_0000).hex(7)
   author = pick(edit rng, authors)
   verb = pick(edit rng, verbs)
-  Commit { day, branch, runs, hash, author, message: "{verb} {pick(edit rng, subjects)}" }
+  message = "{verb} {pick(edit rng, subjects)}"
+  @commits.push(Commit { day, branch, runs, hash, author, message })
 }
 
-fn invent_run(edit rng: Rng, planted: [Fault], day: Day, branch: Branch, machine: Machine) -> Run {
-  var struck = List<Test>()
-  for fault in planted {
-    if fault.reaches(day, branch, machine) { struck.append(fault.strike(edit rng)) }
+// The tests that fail in one run, each with the position of its fault.
+fn strikes(
+  edit rng: Rng,
+  planted: [Fault],
+  day: Day,
+  branch: Branch,
+  machine: Machine,
+) -> Map<Test, Int> {
+  var struck = Map<Test, Int>()
+  for position, fault in planted {
+    if not fault.reaches(day, branch, machine) { continue }
+    for test in fault.strike(edit rng) {
+      // A broken test would have failed whatever else went wrong.
+      if fault.cause == :breakage or not struck.has(test) { struck[test] = position }
+    }
   }
 
+  struck
+}
+
+fn timed_run(edit rng: Rng, machine: Machine, take failed: List<Test>) -> Run {
   waiting = rng.between(2, 20)
   running = rng.between(9, 15)
-  Run { machine, waiting, running, failed: Test.all.filter(test => struck.has(test)) }
+  Run { machine, waiting, running, failed }
 }
 
 fn is_retried(edit rng: Rng, runs: [Run]) -> Bool {
