@@ -6,6 +6,7 @@ import ./rules/filter { all_days }
 import ./views/answer_key { AnswerKey }
 import ./views/builds_panel { BuildsPanel }
 import ./views/evidence_sheet { EvidenceSheet }
+import ./views/help { Help }
 import ./views/problem_list { ProblemList }
 import ./views/summary { Summary }
 import ./views/test_table { TestTable }
@@ -28,6 +29,7 @@ view Page() {
 }
 
 view Masthead() {
+  var shows_help = false
   var shows_answers = false
   live commits = board.ledger.commits.size.with_commas()
   live runs = board.ledger.commits.sum(commit => Int(commit.runs.size)).with_commas()
@@ -40,6 +42,9 @@ view Masthead() {
       </p>
     </hgroup>
     <div class="row">
+      <button class="ghost" on.click={@shows_help = true}>
+        <Icon name={icons.info}/>"How it works"
+      </button>
       <button class="ghost" on.click={@shows_answers = true}>
         <Icon name={icons.key_round}/>"Answer key"
       </button>
@@ -48,5 +53,6 @@ view Masthead() {
       </button>
     </div>
   </header>
+  if @shows_help { <Help on.close={@shows_help = false}/> }
   if @shows_answers { <AnswerKey on.close={@shows_answers = false}/> }
 }

@@ -22,3 +22,16 @@ test "a new history survives a reload, and Back returns to the old one" {
   tab.back()
   expect tab.texts(css(".total strong")) == first
 }
+
+test "the help opens and closes" {
+  tab = open_tab("/")
+  tab.click("How it works")
+  expect tab.has_text(css("dialog"), "at least 3 commits and 12 different tests")
+  tab.click("Close")
+  expect tab.count(css("dialog")) == 0
+}
+
+test "an address that makes no sense shows the whole first history" {
+  tab = open_tab("/?history=abc&days=90-900&only=nobody")
+  expect tab.texts(css(".total strong")) == [model.cost_text(model.entries())]
+}

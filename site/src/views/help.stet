@@ -1,0 +1,55 @@
+// Explains how the board reaches its verdicts and its figures.
+import widgets/dialog
+import ../rules/bad_days { min_commits, min_tests }
+import ../rules/cause { Cause }
+import ../rules/columns { max_run_columns }
+import ../rules/groups { min_shared_runs }
+import ./cause_icon { CauseIcon }
+import ./dialog_heading { DialogHeading }
+
+pub view Help(on.close) {
+  <dialog.Dialog class="help" aria-label="How it works" on.close={on.close()}>
+    <DialogHeading title="How it works" on.close={on.close()}>
+      "Each failure is classed once, from the whole history. Filters only hide things."
+    </DialogHeading>
+    <dl>
+      for cause in Cause.all {
+        <dt><CauseIcon cause={cause}/>{cause.label}</dt>
+        <dd><Definition cause={cause}/></dd>
+      }
+      <dt>"Lost minutes"</dt>
+      <dd>
+        "The wait for a rerun, and the time that it runs. They count once, and are shared among the "
+        "failures in the run before. A commit's first run is never lost time."
+      </dd>
+      <dt>"Groups"</dt>
+      <dd>
+        "Two tests are grouped if both failed in at least {min_shared_runs} runs, and in at least "
+        "half of the runs in which either did. Failures that a machine caused don't count."
+      </dd>
+      <dt>"Fixes"</dt>
+      <dd>
+        "A rerun is only saved if an earlier run would have passed completely. So a fix can save "
+        "more or less than its problem's share."
+      </dd>
+      <dt>"The grid"</dt>
+      <dd>
+        "A stronger color means that more of the day's runs failed. Narrow it to {max_run_columns} "
+        "runs, and each gets its own column. The left and right arrow keys step through a row's "
+        "failures, and Enter opens their evidence."
+      </dd>
+    </dl>
+  </dialog.Dialog>
+}
+
+view Definition(cause: Cause) {
+  match cause {
+    :unreliable => "The test both passed and failed on the same commit, and no bad machine explains it."
+    :breakage => "The test failed on every run of the commit, even if there was only one."
+    :bad_machine => {
+      "The test passed on another machine, and this one was having a bad day. That means other "
+      "machines contradicted it on at least {min_commits} commits and {min_tests} different tests, "
+      "and on at least half of the commits that it ran that day."
+    }
+  }
+}
