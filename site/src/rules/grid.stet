@@ -18,7 +18,7 @@ pub fn row_for(choice: Choice, columns: [Column]) -> Row {
   for place, column in columns {
     runs = column.runs.count(run => own.shows_run(run.day, run.branch, run.machine))
     shown = column.failures.filter(failure => own.shows(failure))
-    failures = shown + column.muted.filter(failure => own.shows(failure))
+    failures = behind_cell(own, column)
     if failures.is_empty() {
       if runs > 0 { row.passed.push(place) }
       continue
@@ -33,8 +33,12 @@ pub fn row_for(choice: Choice, columns: [Column]) -> Row {
   row
 }
 
-// The failures behind a cell, including any that are muted.
 pub fn failures_in(choice: Choice, column: Column) -> List<Failure> {
-  own = with_choices(Filter {}, [choice])
-  (column.failures + column.muted).filter(failure => own.shows(failure))
+  behind_cell(with_choices(Filter {}, [choice]), column)
+}
+
+// A cell stands for the failures that are showing, or if there are none, for those that are muted.
+fn behind_cell(own: Filter, column: Column) -> List<Failure> {
+  shown = column.failures.filter(failure => own.shows(failure))
+  if shown.is_empty() { column.muted.filter(failure => own.shows(failure)) } else { shown }
 }

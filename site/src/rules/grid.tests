@@ -25,3 +25,8 @@ test "a failure whose cause is hidden doesn't become a pass" {
   cell = Cell { place: 2, runs: 3, failed_runs: 1, causes: [] }
   expect row(:test(:refund), Filter { causes: [:breakage] }) == Row { passed: [0], failed: [cell] }
 }
+
+test "a cell doesn't count hidden failures under the cause that's showing" {
+  cell = Cell { place: 2, runs: 3, failed_runs: 1, causes: [:breakage] }
+  expect row(:test(:login), Filter { causes: [:breakage] }).failed == [cell]
+}

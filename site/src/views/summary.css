@@ -15,6 +15,8 @@
 }
 button.tile:hover { border-color: var(--cause); }
 .tile[aria-pressed="true"] { border-color: var(--cause); background: color-mix(in oklab, var(--cause) 12%, var(--card)); }
+.left-out { border-style: dashed; background: none; color: var(--muted-foreground); }
+.left-out .level { opacity: 0.3; }
 .total { --muted-foreground: #b4c6cc; border-color: transparent; background: light-dark(#14262e, #1c3640); color: #fff; }
 
 .name { display: flex; align-items: center; gap: 6px; font-weight: 600; }

@@ -1,6 +1,8 @@
 // The minutes lost in all, and a card for each cause that also filters by it.
 import ../board
 import ../rules/cause { Cause }
+import ../rules/filter { Filter, allows }
+import ../rules/totals { Totals }
 import ./cause_icon { CauseIcon }
 import ./words
 
@@ -9,6 +11,9 @@ table meaning(cause: Cause) -> Str {
   :breakage    => "Never passed on the commit"
   :bad_machine => "Failed on a sick machine, passed on another"
 }
+
+// A cause that's hidden keeps its figure, since "0 min" would say that it cost nothing.
+live any_cause = Totals(Filter { ..board.filter, causes: [] }.failures(board.ledger))
 
 pub view Summary() {
   <section class="summary" aria-label="Summary">
@@ -28,19 +33,20 @@ pub view Summary() {
 }
 
 view CauseCard(cause: Cause) {
-  live lost = board.totals.lost_to(cause)
+  live lost = @any_cause.lost_to(cause)
 
   <button
     class="plain tile cause-{cause.name}"
+    class.left-out={not allows(board.filter.causes, cause)}
     aria-pressed={board.chosen.has(:cause(cause))}
     on.click={board.toggle(:cause(cause))}
   >
     <span class="name"><CauseIcon cause={cause}/>{cause.plural}</span>
     <span class="figure">
       <strong>{words.minutes(@lost)}</strong>
-      <span>{words.percent(@lost, board.totals.minutes)}</span>
+      <span>{words.percent(@lost, @any_cause.minutes)}</span>
     </span>
     <small>{meaning(cause)}</small>
-    <span class="level" style.width="{words.share(@lost, board.totals.minutes)}%"></span>
+    <span class="level" style.width="{words.share(@lost, @any_cause.minutes)}%"></span>
   </button>
 }

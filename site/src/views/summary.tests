@@ -20,6 +20,7 @@ test "the total is every rerun's minutes, counted once" {
 test "each cause shows its minutes, and a click shows only those until it's clicked again" {
   entries = model.entries()
   tab = open_tab("/")
+  figures = tab.texts(css("button.tile strong"))
   for cause in Cause.all {
     own = entries.filter(it => it.cause == cause)
     percent = (model.cost(own) * 200 / model.cost(entries) + 1) / 2
@@ -28,6 +29,7 @@ test "each cause shows its minutes, and a click shows only those until it's clic
 
     tab.click(css(card))
     expect tab.texts(css(".total strong")) == [model.cost_text(own)]
+    expect tab.texts(css("button.tile strong")) == figures and tab.count(css(".left-out")) == 2
     tab.click(css(card))
     expect tab.texts(css(".total strong")) == [model.cost_text(entries)]
   }
