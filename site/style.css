@@ -8,6 +8,8 @@
   --mono: ui-monospace, "SF Mono", Menlo, Consolas, "DejaVu Sans Mono", monospace;
 }
 
+/* A row that gets the focus shouldn't be hidden under the chart. */
+html { scroll-padding-top: 180px; }
 body { background: light-dark(#f3f5f7, #0d1114); }
 
 /* Whatever is drawn in a cause's color takes it from one of these classes. */
@@ -30,6 +32,7 @@ body { background: light-dark(#f3f5f7, #0d1114); }
 .masthead { display: flex; flex-wrap: wrap; align-items: center; justify-content: space-between; gap: 8px; }
 .masthead hgroup { display: grid; gap: 0; }
 .masthead h1 { font-size: 1.4rem; letter-spacing: -0.02em; }
+.masthead p { text-wrap: balance; }
 .masthead .row { --gap: 4px; }
 
 .panel { min-width: 0; padding: 14px 16px; border: 1px solid var(--border); border-radius: 12px; background: var(--card); }
@@ -48,3 +51,6 @@ body { background: light-dark(#f3f5f7, #0d1114); }
 
 .dialog-heading { display: flex; flex-wrap: nowrap; align-items: start; justify-content: space-between; gap: 12px; margin-bottom: 12px; }
 .dialog-heading button { flex: none; }
+
+/* A tooltip covers other cells of the grid, which the pointer still has to reach. */
+[role="tooltip"] { pointer-events: none; }

@@ -35,3 +35,11 @@ test "an address that makes no sense shows the whole first history" {
   tab = open_tab("/?history=abc&days=90-900&only=nobody")
   expect tab.texts(css(".total strong")) == [model.cost_text(model.entries())]
 }
+
+test "the page fits a phone, a tablet and a laptop" {
+  tab = open_tab("/")
+  for width in [360, 800, 1130] {
+    tab.resize(width, 800)
+    expect not tab.overflows_horizontally(css("html"))
+  }
+}

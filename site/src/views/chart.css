@@ -1,4 +1,4 @@
-.chart { --plot-height: 124px; display: grid; grid-template-columns: var(--tracks); padding-top: 8px; }
+.chart { --plot-height: 140px; display: grid; grid-template-columns: var(--tracks); padding-top: 12px; }
 .chart-key { display: grid; align-content: start; justify-items: start; gap: 7px; }
 .chart-key .legend { flex-direction: column; gap: 0; }
 .segmented button { padding-inline: 8px; font-size: 12px; }
@@ -15,7 +15,7 @@
 }
 .bar { display: flex; flex: 1; flex-direction: column-reverse; align-items: center; min-width: 0; }
 .bar:hover { background: color-mix(in oklab, var(--foreground) 8%, transparent); }
-.bar i { flex: none; width: var(--mark-width); background: var(--cause); }
+.bar i { flex: none; width: min(84%, 100% - 1px); background: var(--cause); }
 
 .scale {
   display: flex;
@@ -27,6 +27,11 @@
   font-size: 11px;
   line-height: 12px;
   text-align: end;
+}
+
+/* The chart stays in view while the rows at the bottom of the grid are clicked. */
+@media (min-width: 761px) and (min-height: 640px) {
+  .chart { position: sticky; top: 0; z-index: 1; background: var(--card); }
 }
 
 @media (max-width: 760px) {

@@ -1,8 +1,8 @@
 header { display: flex; align-items: baseline; justify-content: space-between; margin-bottom: 8px; }
 header h2 { font-size: 16px; }
 header button { font-size: 12px; }
-ol { margin: 0; padding: 0; list-style: none; }
-.examples { margin-top: 16px; }
+ol { max-height: 860px; margin: 0 -16px; padding: 0 16px; overflow: auto; list-style: none; }
+.example { margin-top: 16px; }
 .more { width: 100%; }
 
 .problem { position: relative; display: grid; gap: 2px; margin: 0; padding: 9px 0 9px 24px; }
@@ -25,3 +25,13 @@ ol { margin: 0; padding: 0; list-style: none; }
 .meter { display: flex; height: 6px; margin-block: 3px; overflow: hidden; border-radius: 3px; background: var(--secondary); }
 .meter i { background: var(--cause); transition: width 0.25s; }
 .meter .waiting { opacity: 0.5; }
+
+/* Without room for a second column, the problems go above the chart, in a row that scrolls. */
+@media (max-width: 1120px) {
+  section { order: -1; }
+  ol { display: flex; gap: 8px; margin-block: 8px; }
+  .problem { flex: 0 0 300px; align-content: space-between; padding: 9px 10px 9px 30px; border: 1px solid var(--border); border-radius: 8px; }
+  .rank { left: 9px; }
+  .foot { gap: 0 6px; }
+  .example { display: none; }
+}

@@ -10,9 +10,9 @@ import ./evidence_sheet { ExhibitCard, show_evidence }
 import ./savings { Savings }
 import ./words
 
-const short_list = 7
+const short_list = 8
 
-// A list as short as this leaves room for examples.
+// A list as short as this leaves room for an example.
 const few_problems = 3
 
 pub view ProblemList() {
@@ -36,7 +36,7 @@ pub view ProblemList() {
         <ProblemRow place={place} problem={problem}/>
       }
     </ol>
-    if board.problems.size <= few_problems { <CostliestCommits/> }
+    if board.problems.size <= few_problems { <CostliestCommit/> }
     if board.problems.size > short_list {
       <button class="ghost small more" on.click={@shows_all = not @shows_all}>
         if @shows_all { "Show fewer" } else { "Show {board.problems.size - short_list} more" }
@@ -45,13 +45,15 @@ pub view ProblemList() {
   </section>
 }
 
-view CostliestCommits() {
-  live costliest = exhibits(board.failures, board.ledger).first_items(2).list()
+view CostliestCommit() {
+  live found = exhibits(board.failures, board.ledger)
 
-  if not @costliest.is_empty() {
-    <header class="examples"><h2>"Costliest commits"</h2></header>
+  if @found.first() is some(exhibit) {
+    <div class="example">
+      <header><h2>"Costliest commit"</h2></header>
+      <ExhibitCard exhibit={exhibit}/>
+    </div>
   }
-  for exhibit in @costliest { <ExhibitCard exhibit={exhibit}/> }
 }
 
 view ProblemRow(place: Int, problem: Problem) {

@@ -25,7 +25,7 @@ test "the search tests are one problem, with their joint figures" {
 
 test "the whole list is in order, and adds up to the total" {
   tab = open_tab("/")
-  expect tab.count(css(".problem")) == 7
+  expect tab.count(css(".problem")) == 8
   tab.click(css(".more"))
   minutes = tab.texts(css(".problem strong")).map(text => model.number_in(text))
   expect minutes.reversed().is_sorted() and minutes.sum() == model.cost(model.entries())
@@ -37,7 +37,7 @@ test "clicking a problem leaves just its minutes on the board" {
   for place, minutes in tab.texts(css(".problem strong")).first_items(12) {
     tab.click(css(".problem:nth-child({place + 1}) .title"))
     expect tab.texts(css(".total strong, .problem strong")) == [minutes, minutes]
-    expect tab.is_visible("Costliest commits") and tab.count(css(".exhibit")) > 0
+    expect tab.is_visible("Costliest commit") and tab.count(css(".exhibit")) == 1
     tab.click("Show all problems")
   }
 }

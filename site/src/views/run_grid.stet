@@ -13,8 +13,9 @@ pub view RunGrid() {
       widened={Filter { ..board.filter, tests: [] }}
     >
       for place, group in board.test_groups key place {
-        <div class.group={group.size > 1}>
-          for test in group if allows(board.filter.tests, test) { <Strip choice={:test(test)}/> }
+        shown = group.filter(test => allows(board.filter.tests, test))
+        <div class.group={shown.size > 1}>
+          for test in shown { <Strip choice={:test(test)}/> }
         </div>
       }
     </Section>

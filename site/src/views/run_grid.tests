@@ -56,3 +56,9 @@ test "choosing a cause turns the other failures gray, and not green" {
   expect tab.count(css("path.other-cause")) > 0 and tab.count(css("path.cause-unreliable")) == 0
   expect tab.attribute(green, "d") == passes
 }
+
+test "a bracket joins the tests that fail together, while several of them are showing" {
+  tab = open_tab("/?only=facets.reindex.login.upload")
+  expect tab.count(css(".group")) == 1
+  expect tab.texts(css(".group .name")) == ["search/facets", "search/reindex"]
+}

@@ -40,6 +40,7 @@ view Cells(choice: Choice, row: Row, count: Int) {
 
   <div
     class="cells"
+    role="presentation"
     on.click={open_cell()}
     on.mousemove={@pointed = column_at(event, count)}
     on.pointerdown={@pointed = column_at(event, count)}
