@@ -43,3 +43,8 @@ test "the page fits a phone, a tablet and a laptop" {
     expect not tab.overflows_horizontally(css("html"))
   }
 }
+
+test "random clicking never breaks the page" {
+  set_time_limit(120s)
+  open_tab(each("/", "/?history=7&days=20-21")).run_random_steps(40)
+}

@@ -1,7 +1,7 @@
 // Chooses which runs and failures to show. A filter only selects from a finished ledger.
 import ./cause { Cause }
 import ./history { Day, day_count }
-import ./ledger { Failure, Ledger }
+import ./ledger { Failure, Ledger, lost_minutes }
 import ./project { Branch, Machine, Test }
 
 // Both ends are included.
@@ -50,6 +50,9 @@ pub fn Filter.failures(self, ledger: Ledger) -> List<Failure> {
   // Each failure that shows is exactly as the whole history had it, cause and minutes included.
   claim every failure in result { ledger.failures.has(failure) }
   claim every failure in ledger.failures { result.has(failure) == @shows(failure) }
+
+  // No filter makes a rerun count twice.
+  claim lost_minutes(result) <= lost_minutes(ledger.failures)
 
   ledger.failures.filter(failure => @shows(failure))
 }

@@ -1,4 +1,4 @@
-import test_tabs { css, open_tab }
+import test_tabs { css, open_blank_tab, open_tab }
 import ../model
 import ../rules/ledger { Ledger }
 import ../rules/project { Test }
@@ -84,4 +84,14 @@ test "going Back to another history closes the evidence" with test_tabs {
   expect tab.count(css("dialog")) == 1
   tab.back()
   expect tab.count(css("dialog")) == 0
+}
+
+test "a finger can open a cell too" with test_tabs {
+  day = model.entries().filter(it => it.test == :upload)[0].day
+  cells = css("[aria-label='media/upload runs'] .cells")
+  tab = open_blank_tab()
+  tab.add_touch_screen()
+  tab.visit("/?only=upload&days={day - 5}-{day + 5}")
+  tab.tap(cells)
+  expect tab.texts(css("dialog h2")) == ["media/upload, {model.date(day)}"]
 }

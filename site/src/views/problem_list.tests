@@ -46,3 +46,15 @@ test "dates with no failures have nothing to fix" {
   tab = open_tab("/?days=0-0&only=labels")
   expect tab.is_visible("Nothing failed here, so there's nothing to fix.")
 }
+
+test "the meters draw each problem's waiting and rerunning to one scale" {
+  tab = open_tab("/")
+  minutes = tab.texts(css(".split-up")).flat_map(text => {
+    [model.number_in(text), model.number_in(text.cut_text("waiting, ").1 else "")]
+  })
+
+  pixels_per_minute = tab.bounding_boxes(css(".meter"))[0].width / F64(minutes[0] + minutes[1])
+  for place, box in tab.bounding_boxes(css(".meter i")) {
+    expect (box.width - F64(minutes[place]) * pixels_per_minute).abs() < 0.1
+  }
+}
