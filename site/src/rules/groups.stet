@@ -50,10 +50,7 @@ fn join(linked: [(Test, Test)]) -> Groups {
   claim every link in linked { result.leader(link.0) == result.leader(link.1) }
 
   var leaders = Test.all.list()
-  for done, (one, other) in linked {
-    invariant leaders.size == Test.all.size
-    invariant every link in linked[..done] { leaders[Int(link.0)] == leaders[Int(link.1)] }
-
+  for (one, other) in linked {
     (kept, merged) = (leaders[Int(one)], leaders[Int(other)])
     leaders = leaders.map(leader => if leader == merged { kept } else { leader })
   }

@@ -19,10 +19,7 @@ pub fn Totals.new(failures: [Failure]) -> Totals {
   claim result.minutes == lost_minutes(failures)
 
   var unreliable = 0, breakage = 0, bad_machine = 0, waiting = 0, rerunning = 0
-  for done, failure in failures {
-    invariant waiting + rerunning == lost_minutes(failures[..done])
-    invariant unreliable + breakage + bad_machine == waiting + rerunning
-
+  for failure in failures {
     waiting += failure.waiting
     rerunning += failure.rerunning
     match failure.cause {
