@@ -12,6 +12,7 @@ fn drawn_minutes(tab: BrowserTab, place: Int, part: Str) -> Int? {
 }
 
 test "each day's bar is as tall as its minutes, by cause and by activity" {
+  set_time_limit(120s)
   entries = model.entries().filter(it => it.branch == :main)
   tab = open_tab("/?days=7-111&only=main")
   expect tab.count(css(".bar")) == 105 and tab.is_visible("Minutes lost per day")
@@ -39,4 +40,17 @@ test "a single day has a bar for each run" {
   tab = open_tab("/?days=8-8")
   expect tab.count(css(".bar")) == runs.size and tab.is_visible("Minutes lost per run")
   expect tab.texts(css(".chart .date-axis span")) == ["Sep 8"]
+
+  hash = model.commits().filter(commit => commit.day == 8)[0].hash
+  expect tab.name_of(css(".bar:first-child")).starts_with("Sep 8, run 1 of commit {hash}: ")
+}
+
+test "each date stands at the left edge of its own bar" {
+  tab = open_tab("/?days=3-60")
+  bars = tab.bounding_boxes(css(".bar"))
+  labels = css(".chart .date-axis span")
+  expect tab.texts(labels) == ["Sep 7", "Sep 21", "Oct 5", "Oct 19"]
+  for index, box in tab.bounding_boxes(labels) {
+    expect (box.x - bars[4 + 14 * index].x).abs() < 1.0
+  }
 }

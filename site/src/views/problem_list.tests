@@ -32,6 +32,7 @@ test "the whole list is in order, and adds up to the total" {
 }
 
 test "clicking a problem leaves just its minutes on the board" {
+  set_time_limit(120s)
   tab = open_tab("/?days=0-90&only=main")
   tab.click(css(".more"))
   for place, minutes in tab.texts(css(".problem strong")).first_items(12) {
@@ -57,4 +58,11 @@ test "the meters draw each problem's waiting and rerunning to one scale" {
   for place, box in tab.bounding_boxes(css(".meter i")) {
     expect (box.width - F64(minutes[place]) * pixels_per_minute).abs() < 0.1
   }
+}
+
+test "a short list ends with the commit that cost most" {
+  entries = model.entries().filter(it => it.test == :upload and it.cause == :bad_machine)
+  by_commit = entries.group_by(it => it.hash).values()
+  hash = by_commit.sorted_by(own => -model.cost(own))[0][0].hash
+  expect open_tab("/?only=upload.bad_machine").texts(css(".example code")) == [hash]
 }

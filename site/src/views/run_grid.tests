@@ -62,3 +62,8 @@ test "a bracket joins the tests that fail together, while several of them are sh
   expect tab.count(css(".group")) == 1
   expect tab.texts(css(".group .name")) == ["search/facets", "search/reindex"]
 }
+
+test "choosing dates doesn't change the groups" {
+  grouped = css(".group .name")
+  expect open_tab("/?days=5-5").texts(grouped) == open_tab("/").texts(grouped)
+}

@@ -55,3 +55,12 @@ test "ticks can be taken back, one at a time or all at once" {
   tab.click("Untick all")
   expect not tab.is_checked("Fix problem 2")
 }
+
+test "only the savings on the chosen dates are counted" {
+  entries = model.entries()
+  saved = model.commits().filter(it => it.day <= 13).sum(commit => saved_on(commit, entries))
+  tab = open_tab("/")
+  tab.click("Fix problem 1")
+  tab.type("Last day", "13")
+  expect tab.texts(css(".savings strong")) == ["{saved.with_commas()} min"]
+}

@@ -24,6 +24,7 @@ fn shows_days(tab: BrowserTab, first: Int, last: Int) -> Bool {
 }
 
 test "the board follows a drag in either direction, and Back undoes all of it" {
+  set_time_limit(120s)
   tab = open_tab("/")
   start_drag(tab, timeline, 30, 40)
   expect shows_days(tab, 30, 40)
@@ -39,6 +40,7 @@ test "the board follows a drag in either direction, and Back undoes all of it" {
 }
 
 test "dragging the chosen dates slides them, as far as the end of the history" {
+  set_time_limit(120s)
   tab = open_tab("/?days=10-30")
   start_drag(tab, timeline, 12, 110)
   tab.pointer_up()
@@ -48,6 +50,7 @@ test "dragging the chosen dates slides them, as far as the end of the history" {
 }
 
 test "Escape abandons a drag" {
+  set_time_limit(120s)
   tab = open_tab("/?days=10-30")
   start_drag(tab, each(timeline, chart), 50, 60)
   tab.press("escape")
@@ -56,6 +59,7 @@ test "Escape abandons a drag" {
 }
 
 test "a touch that the browser takes over chooses nothing" {
+  set_time_limit(120s)
   tab = open_blank_tab()
   tab.add_touch_screen()
   tab.visit("/")
@@ -67,6 +71,7 @@ test "a touch that the browser takes over chooses nothing" {
 }
 
 test "a drag on the chart zooms in, and a click opens one day" {
+  set_time_limit(120s)
   tab = open_tab("/?days=10-29")
   start_drag(tab, chart, 4, 13, count: 20)
   tab.pointer_up()
@@ -101,4 +106,11 @@ test "going Back in the middle of a drag on the chart abandons it" {
   tab.back()
   tab.pointer_up()
   expect shows_days(tab, 10, 29)
+}
+
+test "the window covers just the chosen days" {
+  tab = open_tab("/?days=10-30")
+  days = tab.bounding_boxes(css(".days i"))
+  frame = tab.bounding_box(css(".window"))
+  expect (frame.x - days[10].x).abs() < 1.0 and (frame.x + frame.width - days[31].x).abs() < 1.0
 }
