@@ -37,8 +37,8 @@ These are proved of the code in site/src/rules, for every history and filter, wh
 
 These are only tested:
 
-- Finding a machine's bad days. Given those, it's proved that a failure is put down to its machine
-  exactly when it's a bad day and another machine passed the test.
+- Whether a run fell on its machine's bad day. Given that, it's proved that a failure is put down
+  to the machine exactly when it's a bad day and another machine passed the test.
 - Finding the tests that keep failing together. It's proved that two which were found share a group.
 - That each failure has the right day, branch and machine, that a filter picks the right ones, and
   that their minutes go to the right cause, column, row and problem.
