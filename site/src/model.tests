@@ -1,5 +1,5 @@
-// A slow, plain account of the first history, which the page tests check the screen against. It
-// works from the raw commits, and deliberately shares no code with the rules.
+// A slow, plain account of a history, which the page tests check the screen against. It works
+// from the raw commits, and deliberately shares no code with the rules.
 import ./board
 import ./invent/builds
 import ./rules/cause { Cause }
@@ -18,10 +18,10 @@ pub data Entry {
   rerunning: Int = 0,
 }
 
-pub fn commits() -> List<Commit> { builds.invent(board.first_seed).commits }
+pub fn commits(seed: Int = board.first_seed) -> List<Commit> { builds.invent(seed).commits }
 
-pub fn entries() -> List<Entry> {
-  all = commits()
+pub fn entries(seed: Int = board.first_seed) -> List<Entry> {
+  all = commits(seed)
   var found = List<Entry>()
   for position, commit in all {
     for attempt, run in commit.runs {
@@ -75,6 +75,42 @@ fn is_bad_day(all: [Commit], machine: Machine, day: Int) -> Bool {
   }
 
   contradicted.size >= 3 and 2 * contradicted.size >= ran.size and tests.size >= 12
+}
+
+// Every test is in one group, which may have no other. The group that cost most comes first.
+pub fn groups(all: [Entry]) -> List<List<Test>> {
+  telling = all.filter(it => it.cause != :bad_machine)
+  runs = telling.group_by(it => (it.hash, it.attempt)).values().map(run => run.map(it => it.test))
+
+  var found = List<List<Test>>()
+  for test in Test.all {
+    if not found.any(group => group.has(test)) { found.push(grown(runs, [test])) }
+  }
+
+  found.sorted_by(group => -cost(all.filter(it => group.has(it.test))))
+}
+
+fn grown(runs: [List<Test>], group: [Test]) -> List<Test> {
+  wider = Test.all.filter(test => group.any(it => it == test or fail_together(runs, it, test)))
+  if wider.size == group.size { wider } else { grown(runs, wider) }
+}
+
+fn fail_together(runs: [List<Test>], one: Test, other: Test) -> Bool {
+  both = runs.count(run => run.has(one) and run.has(other))
+  both >= 5 and 2 * both >= runs.count(run => run.has(one) or run.has(other))
+}
+
+// The entries behind each problem, with the costliest first.
+pub fn problems(shown: [Entry], all_groups: [List<Test>]) -> List<List<Entry>> {
+  shown.group_by(it => culprit(it, all_groups)).values().sorted_by(own => -cost(own))
+}
+
+// Names what would have to be fixed for this failure to go away.
+pub fn culprit(entry: Entry, all_groups: [List<Test>]) -> Text {
+  if entry.cause == :bad_machine { return entry.machine.name }
+
+  place = all_groups.find_where(group => group.has(entry.test)) else panic("in no group")
+  "{entry.cause.name} in group {place}"
 }
 
 // The board's name for a day, such as "Sep 1" for day 1.
