@@ -1,4 +1,5 @@
 // Compares the whole board with the plain model, on other histories and under every kind of filter.
+import random
 import test_tabs { BrowserTab, css, open_tab }
 import ./model { Entry }
 import ./rules/cause { Cause }
@@ -6,7 +7,8 @@ import ./rules/project { Branch, Machine, Test }
 
 with test_tabs
 
-// What the board ought to be showing. `only` has the names of all that's chosen.
+// What the board ought to be showing. `only` has the names of all that's chosen, and `fixed` has
+// the culprits that are ticked.
 data Expected {
   seed: Int,
   entries: List<Entry>,
@@ -14,6 +16,7 @@ data Expected {
   first_day: Int = 0,
   last_day: Int = 111,
   only: List<Text> = [],
+  fixed: List<Text> = [],
 }
 
 fn Expected.new(history: Int) -> Expected {
@@ -32,21 +35,24 @@ fn Expected.allowed(self) -> Set<Text> {
   Set.of(@only + kinds.filter(kind => not kind.any(name => @only.has(name))).flatten())
 }
 
-fn Expected.shown(self) -> List<Entry> {
+fn Expected.shown(self, some_entries: [Entry]) -> List<Entry> {
   allowed = @allowed()
-  @entries.filter(it => {
+  some_entries.filter(it => {
     names = [it.cause.name, it.test.name, it.machine.name, it.branch.name]
     @first_day <= it.day <= @last_day and names.all(name => allowed.has(name))
   })
 }
 
+fn Expected.problems(self) -> List<List<Entry>> { model.problems(@shown(@entries), @groups) }
+
 fn compare(tab: BrowserTab, expected: Expected) {
-  shown = expected.shown()
+  shown = expected.shown(expected.entries)
   expect tab.has_text(css(".masthead"), "Invented history #{expected.seed}:")
   expect tab.texts(css(".total strong")) == [model.cost_text(shown)]
   expect model.number_in(tab.texts(css(".count"))[0]) == shown.size
   compare_groups(tab, expected)
-  compare_problems(tab, model.problems(shown, expected.groups))
+  compare_problems(tab, expected.problems())
+  if not shown.is_empty() { compare_savings(tab, expected) }
 }
 
 fn compare_groups(tab: BrowserTab, expected: Expected) {
@@ -70,6 +76,125 @@ fn compare_problems(tab: BrowserTab, ranked: [List<Entry>]) {
 
   expect tab.texts(css(".problem .members"))
     == members.filter(names => names.size > 1).map(names => names.join(" + "))
+}
+
+fn compare_savings(tab: BrowserTab, expected: Expected) {
+  spared = expected.shown(model.spared(expected.entries, expected.groups, expected.fixed))
+  figures: List<Text> = if expected.fixed.is_empty() { [] } else { [model.cost_text(spared)] }
+  expect tab.texts(css(".savings strong")) == figures
+}
+
+// Ways to use the page. A number picks one of the rows that are showing.
+type Step =
+  | click_cause(Cause)
+  | click_row(u8)
+  | click_problem(u8)
+  | tick_problem(u8)
+  | slide_last_day(u8)
+  | clear_filters
+  | new_history
+  | reload
+
+type Steps = List<Step> where it.size <= 10
+
+fn Expected.follow(edit self, tab: BrowserTab, step: Step) {
+  ranked = @problems()
+  match step {
+    :click_cause(cause) => {
+      tab.click(css(".tile.cause-{cause.name}"))
+      flip(edit @only, cause.name)
+    }
+    :click_row(number) => {
+      labels = tab.texts(css(".strip .name"))
+      label = labels[number % labels.size]
+      tab.click(css("[aria-label='{label} runs'] .name"))
+      flip(edit @only, (label.cut('/').1 else label).replace("-", "_"))
+    }
+    :click_problem(_) | :tick_problem(_) if ranked.is_empty() => return
+    :click_problem(number) => {
+      tab.click(css(".problem:nth-child({number % ranked.size + 1}) .title"))
+      @single_out(ranked[number % ranked.size])
+    }
+    :tick_problem(number) => {
+      tab.click("Fix problem {number % ranked.size + 1}")
+      flip(edit @fixed, model.culprit(ranked[number % ranked.size][0], @groups))
+    }
+    :slide_last_day(number) => {
+      @last_day = @first_day + number % (112 - @first_day)
+      tab.type("Last day", "{@last_day}")
+    }
+    :clear_filters => {
+      if tab.is_enabled("Clear filters") { tab.click("Clear filters") }
+      self = Expected { seed: @seed, entries: @entries, groups: @groups, fixed: @fixed }
+    }
+    :new_history => {
+      tab.click("New history")
+      expect history_in(tab) != @seed
+      self = Expected(history_in(tab) else panic("the address names no history"))
+    }
+    :reload => {
+      tab.reload()
+      @fixed.clear()
+    }
+  }
+}
+
+fn Expected.single_out(edit self, own: [Entry]) {
+  @only.retain(name => Cause.from_name(name) is none)
+  @only.push(own[0].cause.name)
+  if own[0].cause == :bad_machine {
+    @only.retain(name => Machine.from_name(name) is none)
+    @only.push(own[0].machine.name)
+  } else {
+    @only.retain(name => Test.from_name(name) is none)
+    @only.append(own.map(it => Text(it.test.name)))
+  }
+}
+
+fn flip(edit names: List<Text>, name: Str) {
+  if names.has(name) { names.retain(other => other != name) } else { names.push(name) }
+}
+
+fn history_in(tab: BrowserTab) -> Int? {
+  (try tab.address().cut_text("history=").1).cut('&').0.to_int()
+}
+
+fn walk(history: Int, steps: [Step]) {
+  var expected = Expected(history)
+  tab = open_tab("/?history={history}")
+  compare(tab, expected)
+  for step in steps {
+    expected.follow(tab, step)
+    compare(tab, expected)
+  }
+}
+
+// A step takes half a second, so these are a few long walks, and not 200 generated ones.
+test "the board agrees with the model after each of many random steps" {
+  set_time_limit(120s)
+  var rng = random.new(each(0..8))
+  var steps = List<Step>()
+  for _ in 0..16 {
+    number = u8(rng.below(256))
+    kinds: List<Step> = [
+      :click_cause(Cause.all[number % 3]), :click_row(number), :click_row(number),
+      :click_problem(number), :tick_problem(number), :tick_problem(number),
+      :slide_last_day(number), :clear_filters, :new_history, :reload,
+    ]
+    steps.push(kinds[rng.below(kinds.size)])
+  }
+
+  walk(rng.below(10_000), steps)
+}
+
+test "a new history stays through every kind of step" {
+  set_time_limit(120s)
+  walk(first_seed, [
+    :tick_problem(0), :click_row(3), :new_history, :tick_problem(0), :tick_problem(1),
+    :tick_problem(3), :click_row(31), :click_row(26), :slide_last_day(70),
+    :click_cause(:unreliable), :click_problem(1), :click_row(0), :reload, :clear_filters,
+    :click_cause(:bad_machine), :click_problem(0), :tick_problem(0),
+  ])
 }
 
 test "no filter changes a history's groups, classes or minutes" {

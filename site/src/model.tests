@@ -113,6 +113,20 @@ pub fn culprit(entry: Entry, all_groups: [List<Test>]) -> Text {
   "{entry.cause.name} in group {place}"
 }
 
+// The entries whose rerun wouldn't have happened, if the culprits in `fixed` had been fixed. Each
+// commit is replayed without their failures, up to the first run that has none left.
+pub fn spared(all: [Entry], all_groups: [List<Test>], fixed: [Text]) -> List<Entry> {
+  var found = List<Entry>()
+  for _, own in all.group_by(it => it.hash) {
+    left = own.filter(it => not fixed.has(culprit(it, all_groups)))
+    var attempt = 0
+    while left.any(it => it.attempt == attempt) { attempt += 1 }
+    found.append(own.filter(it => it.attempt >= attempt))
+  }
+
+  found
+}
+
 // The board's name for a day, such as "Sep 1" for day 1.
 pub fn date(day: Int) -> Text {
   (month, start) = [("Aug", -30), ("Sep", 1), ("Oct", 31), ("Nov", 62), ("Dec", 92)].last_where(
