@@ -17,6 +17,11 @@ pub type Totals {
 
 pub fn Totals.new(failures: [Failure]) -> Totals {
   claim result.minutes == lost_minutes(failures)
+  claim result.waiting == failures.sum(failure => failure.waiting)
+  claim result.rerunning == failures.sum(failure => failure.rerunning)
+  claim every cause: Cause {
+    result.lost_to(cause) == lost_minutes(failures.filter(failure => failure.cause == cause))
+  }
 
   var unreliable = 0, breakage = 0, bad_machine = 0, waiting = 0, rerunning = 0
   for failure in failures {
@@ -33,6 +38,10 @@ pub fn Totals.new(failures: [Failure]) -> Totals {
 }
 
 pub fn Totals.lost_to(self, cause: Cause) -> Int {
+  claim if cause == :unreliable { result == @unreliable }
+  claim if cause == :breakage { result == @breakage }
+  claim if cause == :bad_machine { result == @bad_machine }
+
   match cause {
     :unreliable => @unreliable
     :breakage => @breakage
@@ -41,8 +50,19 @@ pub fn Totals.lost_to(self, cause: Cause) -> Int {
 }
 
 pub fn minutes_by_day(failures: [Failure]) -> List<Int> {
+  claim result.size == day_count
+  claim every day, minutes in result {
+    minutes == lost_minutes(failures.filter(failure => failure.day == day))
+  }
+
   var days = List.filled(day_count, 0)
-  for failure in failures { days[failure.day] += failure.minutes() }
+  for done, failure in failures {
+    invariant every day, minutes in days {
+      minutes == lost_minutes(failures[..done].filter(it => it.day == day))
+    }
+
+    days[failure.day] += failure.minutes()
+  }
 
   days
 }
