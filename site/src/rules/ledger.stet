@@ -28,15 +28,35 @@ pub type Ledger { pub readonly commits: List<Commit>, pub readonly failures: Lis
   claim every failure in @failures {
     failure.commit < @commits.size and is_borne_out(failure, @commits[failure.commit])
   }
+  claim every failure in @failures {
+    is_blame_right(
+      failure,
+      @commits[failure.commit],
+      bad_days.is_bad_day(@commits, failure.machine, failure.day),
+    )
+  }
   // A rerun's minutes count once, however many tests failed.
   claim lost_minutes(@failures) == @commits.sum(commit => rerun_minutes(commit.runs))
 
-// The failure really happened. It's called a breakage if the test failed on every run of the
-// commit, so it's only called unreliable, or put down to a machine, if the test also passed there.
+// The failure really happened, on that day, branch and machine. It's called a breakage if the test
+// failed on every run of the commit, so it's only called unreliable, or put down to a machine, if
+// the test also passed there.
 pub spec fn is_borne_out(failure: Failure, commit: Commit) -> Bool {
   failure.attempt < commit.runs.size
     and commit.runs[failure.attempt].failed.has(failure.test)
+    and failure.machine == commit.runs[failure.attempt].machine
+    and failure.day == commit.day
+    and failure.branch == commit.branch
     and (failure.cause == :breakage) == every run in commit.runs { run.failed.has(failure.test) }
+}
+
+// The machine is blamed exactly when it was having a bad day, and another one passed the test.
+pub spec fn is_blame_right(failure: Failure, commit: Commit, was_bad_day: Bool) -> Bool {
+  is_cleared = any run in commit.runs {
+    run.machine != failure.machine and not run.failed.has(failure.test)
+  }
+
+  (failure.cause == :bad_machine) == (was_bad_day and is_cleared)
 }
 
 // The minutes of every run but the first.
@@ -54,8 +74,13 @@ pub fn Ledger.new(take commits: List<Commit>) -> Ledger {
   Ledger { commits, failures }
 }
 
+spec fn falls_on(bad: Set<BadDay>, failure: Failure) -> Bool {
+  bad.has(BadDay { machine: failure.machine, day: failure.day })
+}
+
 fn failures_on(commit: Commit, position: Size, bad: Set<BadDay>) -> List<Failure> {
   claim every failure in result { failure.commit == position and is_borne_out(failure, commit) }
+  claim every failure in result { is_blame_right(failure, commit, falls_on(bad, failure)) }
   claim lost_minutes(result) == rerun_minutes(commit.runs)
 
   var failures = List<Failure>()
@@ -73,6 +98,7 @@ fn failures_in(commit: Commit, position: Size, attempt: Size, bad: Set<BadDay>) 
   require attempt < commit.runs.size
   claim result.map(failure => failure.test) == commit.runs[attempt].failed
   claim every failure in result { failure.commit == position and is_borne_out(failure, commit) }
+  claim every failure in result { is_blame_right(failure, commit, falls_on(bad, failure)) }
   claim lost_minutes(result) == match commit.runs.get(attempt + 1) {
     some(next) => next.waiting + next.running
     none => 0
