@@ -9,9 +9,12 @@ pub type Day = Int where 0 <= it < day_count
 // All of a commit's runs happen on the day that it was pushed.
 pub type Minutes = Int where 0 <= it <= 24 * 60
 
-// A run tries every test, so a test that isn't in `failed` passed. `waiting` is the time since the
-// commit was pushed, or since its previous run ended.
+// A run tries every test once, so a test that isn't in `failed` passed. `waiting` is the time since
+// the commit was pushed, or since its previous run ended.
 pub data Run { machine: Machine, waiting: Minutes, running: Minutes, failed: List<Test> }
+  where every later in 0..failed.size {
+    every earlier in 0..later { failed[earlier] != failed[later] }
+  }
 
 // Every run after the first is a rerun, and only a run that failed is ever rerun.
 pub data Commit {

@@ -3,7 +3,7 @@ import ./bad_days { BadDay }
 import ./cause { Cause, classify }
 import ./history { Commit, Day, Minutes, Run }
 import ./project { Branch, Machine, Test }
-import ./shares
+import ./shares { is_even_split }
 
 // One test failing in one run. `commit` and `attempt` are the run's position in the history, and
 // `waiting` and `rerunning` are this failure's share of the rerun that followed.
@@ -35,6 +35,9 @@ pub type Ledger { pub readonly commits: List<Commit>, pub readonly failures: Lis
       bad_days.is_bad_day(@commits, failure.machine, failure.day),
     )
   }
+  // No failure is entered twice, and none is left out.
+  claim @failures.all_distinct(failure => (failure.commit, failure.attempt, failure.test))
+  claim every position, commit in @commits { accounts_for_commit(@failures, commit, position) }
   // A rerun's minutes count once, however many tests failed.
   claim lost_minutes(@failures) == @commits.sum(commit => rerun_minutes(commit.runs))
 
@@ -59,6 +62,26 @@ pub spec fn is_blame_right(failure: Failure, commit: Commit, was_bad_day: Bool) 
   (failure.cause == :bad_machine) == (was_bad_day and is_cleared)
 }
 
+pub spec fn of_run(failures: [Failure], position: Int, attempt: Int) -> [Failure] {
+  failures.filter(failure => failure.commit == position and failure.attempt == attempt)
+}
+
+pub spec fn accounts_for_commit(failures: [Failure], commit: Commit, position: Int) -> Bool {
+  every attempt in 0..commit.runs.size {
+    accounts_for_run(of_run(failures, position, attempt), commit, attempt)
+  }
+}
+
+// A run has a failure for each test that failed, and those share the minutes of the next run.
+pub spec fn accounts_for_run(own: [Failure], commit: Commit, attempt: Int) -> Bool {
+  run = commit.runs.get(attempt) else return false
+  rerun = commit.runs.get(attempt + 1)
+
+  own.map(failure => failure.test) == run.failed
+    and is_even_split(own.map(failure => failure.waiting), rerun?.waiting else 0)
+    and is_even_split(own.map(failure => failure.rerunning), rerun?.running else 0)
+}
+
 // The minutes of every run but the first.
 spec fn rerun_minutes(runs: [Run]) -> Int {
   if runs.is_empty() { 0 } else { runs[1..].sum(run => run.waiting + run.running) }
@@ -69,7 +92,25 @@ pub fn Ledger.new(take commits: List<Commit>) -> Ledger {
 
   bad = bad_days.find(commits)
   var failures = List<Failure>()
-  for position, commit in commits { failures.append(failures_on(commit, position, bad)) }
+  for position, commit in commits {
+    invariant every failure in failures { failure.commit < position }
+    invariant failures.all_distinct(failure => (failure.commit, failure.attempt, failure.test))
+    invariant every done in 0..position { accounts_for_commit(failures, commits[done], done) }
+
+    added = failures_on(commit, position, bad)
+    prove every done in 0..=position {
+      every attempt in 0..commits[done].runs.size {
+        identical(
+          of_run(failures + added, done, attempt),
+          of_run(if done == position { added } else { failures }, done, attempt),
+        )
+      }
+    } by {
+      of_run_in_one_half(failures, added, done, attempt)
+    }
+
+    failures.append(added)
+  }
 
   Ledger { commits, failures }
 }
@@ -81,13 +122,30 @@ spec fn falls_on(bad: Set<BadDay>, failure: Failure) -> Bool {
 fn failures_on(commit: Commit, position: Size, bad: Set<BadDay>) -> List<Failure> {
   claim every failure in result { failure.commit == position and is_borne_out(failure, commit) }
   claim every failure in result { is_blame_right(failure, commit, falls_on(bad, failure)) }
+  claim result.all_distinct(failure => (failure.commit, failure.attempt, failure.test))
+  claim accounts_for_commit(result, commit, position)
   claim lost_minutes(result) == rerun_minutes(commit.runs)
 
   var failures = List<Failure>()
   for attempt in 0..commit.runs.size {
     invariant lost_minutes(failures) == rerun_minutes(commit.runs.first_items(attempt + 1))
+    invariant every failure in failures { failure.attempt < attempt }
+    invariant failures.all_distinct(failure => (failure.commit, failure.attempt, failure.test))
+    invariant every done in 0..attempt {
+      accounts_for_run(of_run(failures, position, done), commit, done)
+    }
 
-    failures.append(failures_in(commit, position, attempt, bad))
+    added = failures_in(commit, position, attempt, bad)
+    prove every done in 0..=attempt {
+      identical(
+        of_run(failures + added, position, done),
+        if done == attempt { added } else { of_run(failures, position, done) },
+      )
+    } by {
+      of_run_in_one_half(failures, added, position, done)
+    }
+
+    failures.append(added)
   }
 
   failures
@@ -97,6 +155,9 @@ fn failures_on(commit: Commit, position: Size, bad: Set<BadDay>) -> List<Failure
 fn failures_in(commit: Commit, position: Size, attempt: Size, bad: Set<BadDay>) -> List<Failure> {
   require attempt < commit.runs.size
   claim result.map(failure => failure.test) == commit.runs[attempt].failed
+  claim result.all_distinct(failure => (failure.commit, failure.attempt, failure.test))
+  claim accounts_for_run(result, commit, attempt)
+  claim every failure in result { failure.attempt == attempt }
   claim every failure in result { failure.commit == position and is_borne_out(failure, commit) }
   claim every failure in result { is_blame_right(failure, commit, falls_on(bad, failure)) }
   claim lost_minutes(result) == match commit.runs.get(attempt + 1) {
@@ -113,6 +174,8 @@ fn failures_in(commit: Commit, position: Size, attempt: Size, bad: Set<BadDay>) 
   var failures = List<Failure>()
   for index, test in run.failed {
     invariant lost_minutes(failures) == waits[..index].sum() + reruns[..index].sum()
+    invariant failures.map(failure => failure.waiting) == waits[..index]
+    invariant failures.map(failure => failure.rerunning) == reruns[..index]
 
     failures.push(Failure {
       commit: position,
@@ -128,4 +191,14 @@ fn failures_in(commit: Commit, position: Size, attempt: Size, bad: Set<BadDay>) 
   }
 
   failures
+}
+
+proof fn of_run_in_one_half(front: [Failure], back: [Failure], position: Int, attempt: Int) {
+  claim if every it in back { it.commit != position or it.attempt != attempt } {
+    identical(of_run(front + back, position, attempt), of_run(front, position, attempt))
+  }
+
+  claim if every it in front { it.commit != position or it.attempt != attempt } {
+    identical(of_run(front + back, position, attempt), of_run(back, position, attempt))
+  }
 }

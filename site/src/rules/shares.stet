@@ -1,12 +1,19 @@
 // Divides a rerun's minutes among the failures that led to it.
 import ./history { Minutes }
 
+pub spec fn is_even_split(shares: [Minutes], minutes: Int) -> Bool {
+  shares.sum() == minutes and every one in shares {
+    every other in shares { one <= other + 1 }
+  }
+}
+
 // Shares are whole minutes, so that the figures on the page add up exactly. The spare minutes are
 // handed out starting at `turn`, so that they don't always fall to the same test.
 pub fn split(minutes: Minutes, count: Size, turn: Size) -> List<Minutes> {
   claim result.size == count
   claim if count > 0 { result.sum() == minutes }
   claim every share in result { minutes / count <= share <= minutes / count + 1 }
+  claim if count > 0 or minutes == 0 { is_even_split(result, minutes) }
 
   if count == 0 { return [] }
 
