@@ -78,8 +78,17 @@ pub spec fn accounts_for_run(own: [Failure], commit: Commit, attempt: Int) -> Bo
   rerun = commit.runs.get(attempt + 1)
 
   own.map(failure => failure.test) == run.failed
+    and lost_minutes(own) == minutes_after(commit, attempt)
     and is_even_split(own.map(failure => failure.waiting), rerun?.waiting else 0)
     and is_even_split(own.map(failure => failure.rerunning), rerun?.running else 0)
+}
+
+// The minutes of the rerun that followed a run, if there was one.
+pub spec fn minutes_after(commit: Commit, attempt: Int) -> Int {
+  match commit.runs.get(attempt + 1) {
+    some(next) => next.waiting + next.running
+    none => 0
+  }
 }
 
 // The minutes of every run but the first.
@@ -160,10 +169,7 @@ fn failures_in(commit: Commit, position: Size, attempt: Size, bad: Set<BadDay>) 
   claim every failure in result { failure.attempt == attempt }
   claim every failure in result { failure.commit == position and is_borne_out(failure, commit) }
   claim every failure in result { is_blame_right(failure, commit, falls_on(bad, failure)) }
-  claim lost_minutes(result) == match commit.runs.get(attempt + 1) {
-    some(next) => next.waiting + next.running
-    none => 0
-  }
+  claim lost_minutes(result) == minutes_after(commit, attempt)
 
   run = commit.runs[attempt]
   rerun: read Run? = commit.runs.get(attempt + 1)
