@@ -10,6 +10,11 @@ pub type Suspect = unreliable(leader: Test) | broken(leader: Test) | machine(Mac
 
 pub fn suspect_of(failure: Failure, groups: Groups) -> Suspect {
   claim result.cause() == failure.cause
+  claim match result {
+    :unreliable(leader) => failure.cause == :unreliable and leader == groups.leader(failure.test)
+    :broken(leader) => failure.cause == :breakage and leader == groups.leader(failure.test)
+    :machine(machine) => failure.cause == :bad_machine and machine == failure.machine
+  }
 
   match failure.cause {
     :unreliable => :unreliable(groups.leader(failure.test))
@@ -37,6 +42,8 @@ pub fn Problem.tests(self) -> List<Test> {
     any failure in @failures { failure.test == test }
   }
 
+  claim every failure in @failures { result.has(failure.test) }
+
   Test.all.filter(test => @failures.any(failure => failure.test == test))
 }
 
@@ -56,6 +63,10 @@ pub fn Problem.singled_out(self, filter: Filter) -> Filter {
   }
 }
 
+pub spec fn put_down_to(suspect: Suspect, failures: [Failure], groups: Groups) -> [Failure] {
+  failures.filter(failure => suspect_of(failure, groups) == suspect)
+}
+
 pub fn rank(failures: [Failure], groups: Groups) -> List<Problem> {
   claim result.sum(problem => problem.minutes()) == lost_minutes(failures)
   claim every place in 1..result.size { result[place - 1].minutes() >= result[place].minutes() }
@@ -63,8 +74,30 @@ pub fn rank(failures: [Failure], groups: Groups) -> List<Problem> {
     every failure in problem.failures { failure.cause == problem.suspect.cause() }
   }
 
+  // Each suspect is listed once, with all of its failures and nobody else's.
+  claim result.all_distinct(problem => problem.suspect)
+  claim every failure in failures {
+    any problem in result { problem.suspect == suspect_of(failure, groups) }
+  }
+
+  claim every problem in result {
+    problem.failures.size > 0 and problem.failures == put_down_to(problem.suspect, failures, groups)
+  }
+
   var problems = List<Problem>()
-  for failure in failures {
+  for done, failure in failures {
+    invariant problems.all_distinct(problem => problem.suspect)
+    invariant every it in failures[..done] {
+      any problem in problems { problem.suspect == suspect_of(it, groups) }
+    }
+
+    invariant every problem in problems {
+      problem.failures.size > 0
+        and problem.failures == put_down_to(problem.suspect, failures[..done], groups)
+    }
+
+    invariant problems.sum(problem => problem.minutes()) == lost_minutes(failures[..done])
+
     suspect = suspect_of(failure, groups)
     match problems.find_where(problem => problem.suspect == suspect) {
       some(place) => problems[place].failures.push(failure)
