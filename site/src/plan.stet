@@ -1,13 +1,12 @@
 // The problems that someone is thinking of fixing, and what that would have saved.
 import ./board
-import ./rules/ledger { lost_minutes }
 import ./rules/problems { Suspect }
 import ./rules/repairs { Repairs }
 
 pub var fixed: List<Suspect> = []
 
 pub live repairs = Repairs(board.ledger, board.groups, @fixed)
-pub live saved = lost_minutes(board.failures.filter(failure => @repairs.spares(failure)))
+pub live saved = @repairs.saved(board.failures)
 
 pub fn set_fixed(suspect: Suspect, is_fixed: Bool) {
   @fixed.retain(other => other != suspect)

@@ -1,6 +1,7 @@
 // Works out which reruns would never have happened, if some problems had been fixed beforehand.
+import ./filter { Filter }
 import ./groups { Groups }
-import ./ledger { Failure, Ledger, of_run }
+import ./ledger { Failure, Ledger, lost_minutes, minutes_after, of_run }
 import ./problems { Suspect, suspect_of }
 
 // The rerun that followed a run is avoided if that run, or an earlier one, would have passed.
@@ -85,6 +86,132 @@ fn from_earliest(mended: [(Size, Size)]) -> Repairs {
 // Whether the rerun that this failure led to would have been avoided.
 pub fn Repairs.spares(self, failure: Failure) -> Bool {
   @first_pass.get(failure.commit) is some(attempt) and attempt <= failure.attempt
+}
+
+// How many of these failures' minutes would have been kept.
+pub fn Repairs.saved(self, failures: [Failure]) -> Int {
+  claim result == failures.sum(failure => if @spares(failure) { failure.minutes() } else { 0 })
+  claim 0 <= result <= lost_minutes(failures)
+
+  lost_minutes(failures.filter(failure => @spares(failure)))
+}
+
+// Over the whole history, the saving is the minutes of the avoided reruns, each taken once, however
+// many of the fixed problems were behind it.
+pub proof fn saved_rerun_counts_once(ledger: Ledger, groups: Groups, fixed: [Suspect]) {
+  claim Repairs(ledger, groups, fixed).saved(ledger.failures)
+    == range_list(0, ledger.commits.size)
+      .sum(position => avoided_minutes(ledger, groups, fixed, position))
+
+  repairs = Repairs(ledger, groups, fixed)
+  spared = ledger.failures.filter(failure => repairs.spares(failure))
+  adds_up_by_commit(spared, ledger.commits.size)
+  prove every position in 0..ledger.commits.size {
+    lost_minutes(spared.filter(it => it.commit == position))
+      == avoided_minutes(ledger, groups, fixed, position)
+  } by {
+    saves_on_commit(ledger, groups, fixed, repairs, position)
+  }
+}
+
+pub spec fn avoided_minutes(
+  ledger: Ledger,
+  groups: Groups,
+  fixed: [Suspect],
+  position: Int,
+) -> Int {
+  commit = ledger.commits.get(position) else return 0
+  range_list(0, commit.runs.size).sum(attempt => {
+    if is_avoided(ledger, groups, fixed, position, attempt) {
+      minutes_after(commit, attempt)
+    } else {
+      0
+    }
+  })
+}
+
+// It follows that the order of the ticks doesn't matter, and nor does a repeated one.
+pub proof fn more_ticks_never_save_less(
+  ledger: Ledger,
+  groups: Groups,
+  filter: Filter,
+  fewer: [Suspect],
+  more: [Suspect],
+) {
+  require every suspect in fewer { more.has(suspect) }
+  claim Repairs(ledger, groups, fewer).saved(filter.failures(ledger))
+    <= Repairs(ledger, groups, more).saved(filter.failures(ledger))
+
+  prove every failure in filter.failures(ledger) {
+    if Repairs(ledger, groups, fewer).spares(failure) {
+      Repairs(ledger, groups, more).spares(failure)
+    }
+  }
+}
+
+proof fn saves_on_commit(
+  ledger: Ledger,
+  groups: Groups,
+  fixed: [Suspect],
+  repairs: Repairs,
+  position: Int,
+) {
+  require 0 <= position < ledger.commits.size
+  require every it in ledger.failures {
+    repairs.spares(it) == is_avoided(ledger, groups, fixed, it.commit, it.attempt)
+  }
+
+  spec spared = ledger.failures.filter(failure => repairs.spares(failure))
+  claim lost_minutes(spared.filter(it => it.commit == position))
+    == avoided_minutes(ledger, groups, fixed, position)
+
+  commit = ledger.commits[position]
+  adds_up_by_run(spared, position, commit.runs.size)
+  prove every attempt in 0..commit.runs.size {
+    lost_minutes(of_run(spared, position, attempt))
+      == if is_avoided(ledger, groups, fixed, position, attempt) {
+        minutes_after(commit, attempt)
+      } else {
+        0
+      }
+  } by {
+    spares_all_or_none(
+      ledger.failures,
+      repairs,
+      position,
+      attempt,
+      is_avoided(ledger, groups, fixed, position, attempt),
+    )
+  }
+}
+
+proof fn spares_all_or_none(
+  failures: [Failure],
+  repairs: Repairs,
+  position: Int,
+  attempt: Int,
+  is_spared: Bool,
+) {
+  require every it in failures {
+    if it.commit == position and it.attempt == attempt { repairs.spares(it) == is_spared }
+  }
+
+  claim lost_minutes(of_run(failures.filter(failure => repairs.spares(failure)), position, attempt))
+    == if is_spared { lost_minutes(of_run(failures, position, attempt)) } else { 0 }
+}
+
+proof fn adds_up_by_commit(failures: [Failure], count: Size) {
+  claim lost_minutes(failures.filter(it => it.commit < count)) == range_list(0, count)
+    .sum(position => lost_minutes(failures.filter(it => it.commit == position)))
+
+  if count > 0 { adds_up_by_commit(failures, count - 1) }
+}
+
+proof fn adds_up_by_run(failures: [Failure], position: Int, count: Size) {
+  claim lost_minutes(failures.filter(it => it.commit == position and it.attempt < count))
+    == range_list(0, count).sum(attempt => lost_minutes(of_run(failures, position, attempt)))
+
+  if count > 0 { adds_up_by_run(failures, position, count - 1) }
 }
 
 proof fn earlier_runs_failed(ledger: Ledger, failure: Failure, earlier: Int) {

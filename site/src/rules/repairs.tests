@@ -1,11 +1,9 @@
 import ./history { Commit }
-import ./ledger { lost_minutes }
 import ./samples { Sketch, commit, flipped, from_sketches, run }
 
 fn saved(commits: List<Commit>, fixed: [Suspect]) -> Int {
   ledger = Ledger(commits)
-  repairs = Repairs(ledger, Groups(ledger), fixed)
-  lost_minutes(ledger.failures.filter(failure => repairs.spares(failure)))
+  Repairs(ledger, Groups(ledger), fixed).saved(ledger.failures)
 }
 
 test "a rerun is only saved when everything that failed is fixed" {
