@@ -18,14 +18,46 @@ pub data Column {
   muted: List<Failure> = [],
 }
 
+// The run is in the history, on that day, branch and machine.
+pub spec fn is_real(run: ShownRun, ledger: Ledger) -> Bool {
+  commit = ledger.commits.get(run.commit) else return false
+  real = commit.runs.get(run.attempt) else return false
+  run.day == commit.day and run.branch == commit.branch and run.machine == real.machine
+}
+
+pub spec fn has_run(runs: [ShownRun], position: Int, attempt: Int) -> Bool {
+  any run in runs { run.commit == position and run.attempt == attempt }
+}
+
+pub spec fn belongs_in(failure: Failure, column: Column) -> Bool {
+  failure.day == column.day and has_run(column.runs, failure.commit, failure.attempt)
+}
+
 pub fn columns_for(ledger: Ledger, filter: Filter) -> List<Column> {
   claim result.sum(column => lost_minutes(column.failures)) == lost_minutes(filter.failures(ledger))
+  claim every column in result {
+    every failure in column.failures {
+      filter.failures(ledger).has(failure) and belongs_in(failure, column)
+    }
+  }
+
+  claim every failure in filter.failures(ledger) {
+    any column in result { column.failures.has(failure) }
+  }
 
   var columns = empty_columns(shown_runs(ledger, filter), filter)
   places = places_of_runs(columns)
+  spec empty = columns
+  prove every failure in ledger.failures {
+    if places.get((failure.commit, failure.attempt)) is some(place) {
+      0 <= place < empty.size and belongs_in(failure, empty[place])
+    }
+  }
+
   any_cause = Filter { ..filter, causes: [] }
   for failure in any_cause.failures(ledger).filter(it => not filter.shows(it)) {
     invariant every column in columns { column.failures.is_empty() }
+    invariant have_same_runs(columns, empty)
 
     columns[places[(failure.commit, failure.attempt)]].muted.push(failure)
   }
@@ -33,6 +65,14 @@ pub fn columns_for(ledger: Ledger, filter: Filter) -> List<Column> {
   shown = filter.failures(ledger)
   for done, failure in shown {
     invariant columns.sum(column => lost_minutes(column.failures)) == lost_minutes(shown[..done])
+    invariant have_same_runs(columns, empty)
+    invariant every column in columns {
+      every it in column.failures { shown.has(it) and belongs_in(it, column) }
+    }
+
+    invariant every it in shown[..done] {
+      any column in columns { column.failures.has(it) }
+    }
 
     columns[places[(failure.commit, failure.attempt)]].failures.push(failure)
   }
@@ -40,7 +80,17 @@ pub fn columns_for(ledger: Ledger, filter: Filter) -> List<Column> {
   columns
 }
 
+spec fn have_same_runs(columns: [Column], others: [Column]) -> Bool {
+  columns.size == others.size and every place, column in columns {
+    column.day == others[place].day and identical(column.runs, others[place].runs)
+  }
+}
+
 fn shown_runs(ledger: Ledger, filter: Filter) -> List<ShownRun> {
+  claim every run in result {
+    is_real(run, ledger) and filter.shows_run(run.day, run.branch, run.machine)
+  }
+
   var shown = List<ShownRun>()
   for position, commit in ledger.commits {
     (day, branch) = (commit.day, commit.branch)
@@ -56,6 +106,9 @@ fn shown_runs(ledger: Ledger, filter: Filter) -> List<ShownRun> {
 
 fn empty_columns(runs: [ShownRun], filter: Filter) -> List<Column> {
   claim every column in result { column.failures.is_empty() }
+  claim every column in result {
+    every run in column.runs { runs.has(run) and run.day == column.day }
+  }
 
   if runs.size <= max_run_columns {
     return runs.map(run => Column { day: run.day, is_one_run: true, runs: [run] })
@@ -70,6 +123,10 @@ fn empty_columns(runs: [ShownRun], filter: Filter) -> List<Column> {
 }
 
 fn places_of_runs(columns: [Column]) -> Map<(Size, Size), Int> {
+  claim every run, place in result {
+    0 <= place < columns.size and has_run(columns[place].runs, run.0, run.1)
+  }
+
   var places = Map<(Size, Size), Int>()
   for place, column in columns {
     for run in column.runs { places[(run.commit, run.attempt)] = place }
