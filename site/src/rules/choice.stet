@@ -41,6 +41,12 @@ pub fn chosen_in(filter: Filter) -> List<Choice> {
 
 // Keeps the filter's dates, and replaces everything else.
 pub fn with_choices(filter: Filter, choices: [Choice]) -> Filter {
+  claim result.days == filter.days
+  claim every it: Cause { result.causes.has(it) == choices.has(:cause(it)) }
+  claim every it: Machine { result.machines.has(it) == choices.has(:machine(it)) }
+  claim every it: Branch { result.branches.has(it) == choices.has(:branch(it)) }
+  claim every it: Test { result.tests.has(it) == choices.has(:test(it)) }
+
   var next = Filter { days: filter.days }
   for choice in choices {
     match choice {

@@ -45,6 +45,13 @@ pub fn columns_for(ledger: Ledger, filter: Filter) -> List<Column> {
     any column in result { column.failures.has(failure) }
   }
 
+  // A failure that's hidden only for its cause is muted in its own column.
+  claim every failure in ledger.failures {
+    if Filter { ..filter, causes: [] }.shows(failure) and not filter.shows(failure) {
+      any column in result { column.muted.has(failure) and belongs_in(failure, column) }
+    }
+  }
+
   var columns = empty_columns(shown_runs(ledger, filter), filter)
   places = places_of_runs(columns)
   spec empty = columns
@@ -55,7 +62,12 @@ pub fn columns_for(ledger: Ledger, filter: Filter) -> List<Column> {
   }
 
   any_cause = Filter { ..filter, causes: [] }
-  for failure in any_cause.failures(ledger).filter(it => not filter.shows(it)) {
+  muted = any_cause.failures(ledger).filter(it => not filter.shows(it))
+  for done, failure in muted {
+    invariant every it in muted[..done] {
+      any column in columns { column.muted.has(it) and belongs_in(it, column) }
+    }
+
     invariant every column in columns { column.failures.is_empty() }
     invariant have_same_runs(columns, empty)
 
@@ -65,6 +77,10 @@ pub fn columns_for(ledger: Ledger, filter: Filter) -> List<Column> {
   shown = filter.failures(ledger)
   for done, failure in shown {
     invariant columns.sum(column => lost_minutes(column.failures)) == lost_minutes(shown[..done])
+    invariant every it in muted {
+      any column in columns { column.muted.has(it) and belongs_in(it, column) }
+    }
+
     invariant have_same_runs(columns, empty)
     invariant every column in columns {
       every it in column.failures { shown.has(it) and belongs_in(it, column) }

@@ -11,14 +11,60 @@ pub data Cell { key place: Int, runs: Int, failed_runs: Int, causes: List<Cause>
 // `passed` has the places of the columns in which the row had runs, and nothing failed.
 pub data Row { minutes: Int = 0, passed: List<Int> = [], failed: List<Cell> = [] }
 
+pub spec fn is_about(failure: Failure, choice: Choice) -> Bool {
+  match choice {
+    :cause(cause) => failure.cause == cause
+    :machine(machine) => failure.machine == machine
+    :branch(branch) => failure.branch == branch
+    :test(test) => failure.test == test
+  }
+}
+
+pub spec fn minutes_about(choice: Choice, columns: [Column]) -> Int {
+  columns.sum(column => lost_minutes(column.failures.filter(failure => is_about(failure, choice))))
+}
+
+pub spec fn has_failure_about(choice: Choice, column: Column) -> Bool {
+  (any failure in column.failures { is_about(failure, choice) })
+    or (any failure in column.muted { is_about(failure, choice) })
+}
+
 pub fn row_for(choice: Choice, columns: [Column]) -> Row {
-  own = with_choices(Filter {}, [choice])
+  claim result.minutes == minutes_about(choice, columns)
+
+  // A failure never looks like a pass, even if its cause is hidden, and a pass never looks failed.
+  claim every place, column in columns {
+    if has_failure_about(choice, column) { not result.passed.has(place) }
+  }
+
+  claim every place, column in columns {
+    has_failure_about(choice, column) == any cell in result.failed { cell.place == place }
+  }
+
+  own = filter_for(choice)
 
   var row = Row {}
   for place, column in columns {
+    invariant row.minutes == minutes_about(choice, columns[..place])
+    invariant every it in row.passed {
+      0 <= it < place and not has_failure_about(choice, columns[it])
+    }
+
+    invariant every cell in row.failed {
+      0 <= cell.place < place and has_failure_about(choice, columns[cell.place])
+    }
+
+    invariant every it in 0..place {
+      if has_failure_about(choice, columns[it]) {
+        any cell in row.failed { cell.place == it }
+      }
+    }
+
     runs = column.runs.count(run => own.shows_run(run.day, run.branch, run.machine))
     shown = column.failures.filter(failure => own.shows(failure))
     failures = behind_cell(own, column)
+    prove identical(shown, column.failures.filter(failure => is_about(failure, choice)))
+    prove failures.is_empty() != has_failure_about(choice, column)
     if failures.is_empty() {
       if runs > 0 { row.passed.push(place) }
       continue
@@ -34,7 +80,13 @@ pub fn row_for(choice: Choice, columns: [Column]) -> Row {
 }
 
 pub fn failures_in(choice: Choice, column: Column) -> List<Failure> {
-  behind_cell(with_choices(Filter {}, [choice]), column)
+  behind_cell(filter_for(choice), column)
+}
+
+fn filter_for(choice: Choice) -> Filter {
+  claim every failure: Failure { result.shows(failure) == is_about(failure, choice) }
+
+  with_choices(Filter {}, [choice])
 }
 
 // A cell stands for the failures that are showing, or if there are none, for those that are muted.
