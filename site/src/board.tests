@@ -91,6 +91,7 @@ type Step =
   | click_problem(u8)
   | tick_problem(u8)
   | slide_last_day(u8)
+  | show_all_dates
   | clear_filters
   | new_history
   | reload
@@ -122,6 +123,11 @@ fn Expected.follow(edit self, tab: BrowserTab, step: Step) {
     :slide_last_day(number) => {
       @last_day = @first_day + number % (112 - @first_day)
       tab.type("Last day", "{@last_day}")
+    }
+    :show_all_dates => {
+      if (@first_day, @last_day) != (0, 111) { tab.click("Show all dates") }
+      @first_day = 0
+      @last_day = 111
     }
     :clear_filters => {
       if tab.is_enabled("Clear filters") { tab.click("Clear filters") }
@@ -179,7 +185,7 @@ test "the board agrees with the model after each of many random steps" {
     kinds: List<Step> = [
       :click_cause(Cause.all[number % 3]), :click_row(number), :click_row(number),
       :click_problem(number), :tick_problem(number), :tick_problem(number),
-      :slide_last_day(number), :clear_filters, :new_history, :reload,
+      :slide_last_day(number), :show_all_dates, :clear_filters, :new_history, :reload,
     ]
     steps.push(kinds[rng.below(kinds.size)])
   }
@@ -192,8 +198,8 @@ test "a new history stays through every kind of step" {
   walk(first_seed, [
     :tick_problem(0), :click_row(3), :new_history, :tick_problem(0), :tick_problem(1),
     :tick_problem(3), :click_row(31), :click_row(26), :slide_last_day(70),
-    :click_cause(:unreliable), :click_problem(1), :click_row(0), :reload, :clear_filters,
-    :click_cause(:bad_machine), :click_problem(0), :tick_problem(0),
+    :click_cause(:unreliable), :click_problem(1), :click_row(0), :show_all_dates, :reload,
+    :clear_filters, :click_cause(:bad_machine), :click_problem(0), :tick_problem(0),
   ])
 }
 
