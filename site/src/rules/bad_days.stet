@@ -42,7 +42,6 @@ pub fn find(commits: [Commit]) -> Set<BadDay> {
       found.has(it) == (not _rest.has(it.day) and is_bad_day(commits, it.machine, it.day))
     }
 
-    prove identical(that_day, commits.filter(commit => commit.day == day))
     spec before = found
     for done, machine in Machine.all {
       invariant every it: BadDay {

@@ -46,24 +46,10 @@ pub fn row_for(choice: Choice, columns: [Column]) -> Row {
   var row = Row {}
   for place, column in columns {
     invariant row.minutes == minutes_about(choice, columns[..place])
-    invariant every it in row.passed {
-      0 <= it < place and not has_failure_about(choice, columns[it])
-    }
-
-    invariant every cell in row.failed {
-      0 <= cell.place < place and has_failure_about(choice, columns[cell.place])
-    }
-
-    invariant every it in 0..place {
-      if has_failure_about(choice, columns[it]) {
-        any cell in row.failed { cell.place == it }
-      }
-    }
 
     runs = column.runs.count(run => own.shows_run(run.day, run.branch, run.machine))
     shown = column.failures.filter(failure => own.shows(failure))
     failures = behind_cell(own, column)
-    prove identical(shown, column.failures.filter(failure => is_about(failure, choice)))
     prove failures.is_empty() != has_failure_about(choice, column)
     if failures.is_empty() {
       if runs > 0 { row.passed.push(place) }

@@ -103,7 +103,6 @@ pub fn Ledger.new(take commits: List<Commit>) -> Ledger {
   var failures = List<Failure>()
   for position, commit in commits {
     invariant every failure in failures { failure.commit < position }
-    invariant failures.all_distinct(failure => (failure.commit, failure.attempt, failure.test))
     invariant every done in 0..position { accounts_for_commit(failures, commits[done], done) }
 
     added = failures_on(commit, position, bad)
@@ -139,10 +138,6 @@ fn failures_on(commit: Commit, position: Size, bad: Set<BadDay>) -> List<Failure
   for attempt in 0..commit.runs.size {
     invariant lost_minutes(failures) == rerun_minutes(commit.runs.first_items(attempt + 1))
     invariant every failure in failures { failure.attempt < attempt }
-    invariant failures.all_distinct(failure => (failure.commit, failure.attempt, failure.test))
-    invariant every done in 0..attempt {
-      accounts_for_run(of_run(failures, position, done), commit, done)
-    }
 
     added = failures_in(commit, position, attempt, bad)
     prove every done in 0..=attempt {

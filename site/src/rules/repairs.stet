@@ -52,17 +52,9 @@ fn mended_runs(failures: [Failure], groups: Groups, fixed: [Suspect]) -> List<(S
 
   by_run = failures.group_by(failure => (failure.commit, failure.attempt))
   prove every run, own in by_run { identical(own, of_run(failures, run.0, run.1)) }
-  prove every run: (Size, Size) { by_run.has(run) == (of_run(failures, run.0, run.1).size > 0) }
 
   var mended = List<(Size, Size)>()
   for run, own in by_run {
-    invariant every it: (Size, Size) {
-      mended.has(it)
-        == (by_run.has(it)
-          and not _rest.has(it)
-          and is_all_fixed(of_run(failures, it.0, it.1), groups, fixed))
-    }
-
     if own.all(failure => fixed.has(suspect_of(failure, groups))) { mended.push(run) }
   }
 
