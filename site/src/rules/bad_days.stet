@@ -64,8 +64,6 @@ fn is_at_fault(machine: Machine, commits: [Commit]) -> Bool {
   ran = commits.count(commit => commit.runs.any(run => run.machine == machine))
   disputes = commits.map(commit => disputed_tests(commit, machine))
   contradicted = disputes.count(tests => not tests.is_empty())
-  disputed = disputes.flatten()
-  different_tests = Test.all.count(test => disputed.has(test))
   prove every commit in commits {
     disputed_tests(commit, machine).is_empty()
       != any test: Test { is_disputed(commit, machine, test) }
@@ -73,6 +71,10 @@ fn is_at_fault(machine: Machine, commits: [Commit]) -> Bool {
 
   prove contradicted
     == commits.count(commit => any test: Test { is_disputed(commit, machine, test) })
+  if contradicted < min_commits or contradicted * 2 < ran { return false }
+
+  disputed = disputes.flatten()
+  different_tests = Test.all.count(test => disputed.has(test))
   prove every test: Test {
     disputed.has(test) == any commit in commits { is_disputed(commit, machine, test) }
   }
@@ -80,7 +82,7 @@ fn is_at_fault(machine: Machine, commits: [Commit]) -> Bool {
   prove different_tests
     == Test.all.count(test => any commit in commits { is_disputed(commit, machine, test) })
 
-  contradicted >= min_commits and contradicted * 2 >= ran and different_tests >= min_tests
+  different_tests >= min_tests
 }
 
 // The tests that failed on `machine`, but passed on another.
