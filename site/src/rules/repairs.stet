@@ -4,6 +4,8 @@ import ./groups { Groups }
 import ./ledger { Failure, Ledger, lost_minutes, minutes_after, of_run }
 import ./problems { Suspect, suspect_of }
 
+part proofs/repairs
+
 // The rerun that followed a run is avoided if that run, or an earlier one, would have passed.
 pub spec fn is_avoided(
   ledger: Ledger,
@@ -139,74 +141,4 @@ pub proof fn more_ticks_never_save_less(
       Repairs(ledger, groups, more).spares(failure)
     }
   }
-}
-
-proof fn saves_on_commit(
-  ledger: Ledger,
-  groups: Groups,
-  fixed: [Suspect],
-  repairs: Repairs,
-  position: Int,
-) {
-  require 0 <= position < ledger.commits.size
-  require every it in ledger.failures {
-    repairs.spares(it) == is_avoided(ledger, groups, fixed, it.commit, it.attempt)
-  }
-
-  spec spared = ledger.failures.filter(failure => repairs.spares(failure))
-  claim lost_minutes(spared.filter(it => it.commit == position))
-    == avoided_minutes(ledger, groups, fixed, position)
-
-  commit = ledger.commits[position]
-  adds_up_by_run(spared, position, commit.runs.size)
-  prove every attempt in 0..commit.runs.size {
-    lost_minutes(of_run(spared, position, attempt))
-      == if is_avoided(ledger, groups, fixed, position, attempt) {
-        minutes_after(commit, attempt)
-      } else {
-        0
-      }
-  } by {
-    spares_all_or_none(
-      ledger.failures,
-      repairs,
-      position,
-      attempt,
-      is_avoided(ledger, groups, fixed, position, attempt),
-    )
-  }
-}
-
-proof fn spares_all_or_none(
-  failures: [Failure],
-  repairs: Repairs,
-  position: Int,
-  attempt: Int,
-  is_spared: Bool,
-) {
-  require every it in failures {
-    if it.commit == position and it.attempt == attempt { repairs.spares(it) == is_spared }
-  }
-
-  claim lost_minutes(of_run(failures.filter(failure => repairs.spares(failure)), position, attempt))
-    == if is_spared { lost_minutes(of_run(failures, position, attempt)) } else { 0 }
-}
-
-proof fn adds_up_by_commit(failures: [Failure], count: Size) {
-  claim lost_minutes(failures.filter(it => it.commit < count)) == range_list(0, count)
-    .sum(position => lost_minutes(failures.filter(it => it.commit == position)))
-
-  if count > 0 { adds_up_by_commit(failures, count - 1) }
-}
-
-proof fn adds_up_by_run(failures: [Failure], position: Int, count: Size) {
-  claim lost_minutes(failures.filter(it => it.commit == position and it.attempt < count))
-    == range_list(0, count).sum(attempt => lost_minutes(of_run(failures, position, attempt)))
-
-  if count > 0 { adds_up_by_run(failures, position, count - 1) }
-}
-
-proof fn earlier_runs_failed(ledger: Ledger, failure: Failure, earlier: Int) {
-  require ledger.failures.has(failure), 0 <= earlier <= failure.attempt
-  claim of_run(ledger.failures, failure.commit, earlier).size > 0
 }
