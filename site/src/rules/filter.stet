@@ -20,6 +20,11 @@ pub fn Span.length(self) -> Int { @last - @first + 1 }
 // Moves the span without changing its length, so it stops at either end of the history.
 pub fn Span.shifted(self, days: Int) -> Span {
   claim result.length() == @length()
+  claim if days < 0 {
+    result.first == max(@first + days, 0)
+  } else {
+    result.last == min(@last + days, day_count - 1)
+  }
 
   step = days.clamp(-@first, all_days.last - @last)
   Span { first: @first + step, last: @last + step }
