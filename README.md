@@ -23,28 +23,52 @@ experimental, and has only been tried in Chromium.
 
 ## The rules, and what's proved
 
-These are proved of the code in site/src/rules, for every history and filter, whenever it returns.
+These are proved of the code in site/src/rules, for every history, filter and set of ticks. The
+first three are the brief's.
 
 1. **A test is called unreliable only if it both passed and failed on the same commit.** A failure
-   is called a real breakage exactly when the test failed on every run of its commit, so a test
-   that never passed there is never excused.
-2. **A rerun's minutes count once, however many tests failed.** The shares of one run's failures
-   add up to the next run's minutes, and all the shares add up to all the reruns' minutes. The
-   three causes, the chart's columns and the ranked problems each add up to the minutes of the
-   failures that they were given.
-3. **Hiding runs never changes how a failure is classed.** Every failure that a filter lets through
-   is one from the whole history, with the same class and the same minutes.
+   is a real breakage exactly when the test failed on every run of its commit. It's put down to the
+   machine exactly when that was having a bad day, as defined below, and another machine passed the
+   test. Every failure is entered once, with its own day, branch and machine. (ledger.stet)
+2. **A rerun's minutes count once, however many tests failed.** One run's failures share the next
+   run's wait and its running time, each evenly to within a minute, and all the shares add up to
+   all the reruns' minutes. (ledger.stet)
+3. **Hiding runs never changes how a failure is classed.** A filter gives just the failures that
+   match it, once each, with the class and minutes that they have in the whole history. Under no
+   filter does a rerun count for more than it took. (filter.stet)
+4. **Minutes go to the right place.** Each cause and each day gets just its own failures' minutes,
+   and waiting is kept apart from rerunning. A failure's minutes are in the column for its run, and
+   a grid row adds up those of its test, branch or machine. A cell is never green over a failure
+   that's showing, or that's hidden only for its cause. (totals.stet, columns.stet, grid.stet)
+5. **Two tests share a group exactly when a chain of tests that keep failing together joins them,**
+   as defined below. (groups.stet)
+6. **Each problem is listed once,** with all of its own failures and no others, and the costliest
+   comes first. (problems.stet)
+7. **Fixes save a rerun exactly when they cover every failure of an earlier run of that commit.**
+   Over the whole history, the saving is those reruns' minutes, each counted once. Under a filter,
+   it's the share of them that's showing. One more tick never saves less. (repairs.stet)
 
-These are only tested:
+### Where the proofs stop
 
-- Whether a run fell on its machine's bad day. Given that, it's proved that a failure is put down
-  to the machine exactly when it's a bad day and another machine passed the test.
-- Finding the tests that keep failing together. It's proved that two which were found share a group.
-- That each failure has the right day, branch and machine, that a filter picks the right ones, and
-  that their minutes go to the right cause, column, row and problem.
-- What a fix would save, the invented history and its answer key.
+- They're about calls that return. That the rules never panic is only tested.
+- They don't cover what the page passes to the rules. **That it classes and groups the whole
+  history, whatever the filter, is only tested,** and so is that a click keeps the history.
+  site/src/board.tests compares the totals, groups, problems and savings on the screen with a
+  separate, plain model (site/src/model.tests). It does so on over a dozen histories, under each
+  kind of filter, and after each step of some random walks through the page.
+
+These are only tested too:
+
 - All that the page draws. Page tests read the figures, bars and cells back, and compare most of
-  them with a separate, plain model in site/src/model.tests.
+  them with that model.
+- The counts of runs and commits, the causes that color a cell, the order of the grid's groups, the
+  evidence and the table of tests.
+- Which filter a click or an address gives.
+- That a rerun's spare minutes fall to each test in turn.
+- The invented history and its answer key.
+
+These are checked at run time, as a history is made, and the proofs rely on them: a run lists a
+failed test only once, only a run that failed is rerun, and days and minutes are in range.
 
 ## Where the brief was silent
 
@@ -67,6 +91,7 @@ These are only tested:
 | In site/src | |
 |-|-|
 | rules/ | Plain functions and their claims. Start with ledger.stet. |
+| rules/proofs/ | Lemmas that only the proofs use. |
 | invent/ | Plants faults, and invents a history from them. |
 | board.stet, plan.stet, address.stet | The page's state. |
 | app.stet, views/ | What's drawn, each part with its styles and tests. |
