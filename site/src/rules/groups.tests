@@ -1,5 +1,5 @@
 import ./history { Commit }
-import ./samples { flipped }
+import ./samples { commit, flipped, run }
 
 fn times(count: Size, failed: [Test]) -> List<Commit> {
   List.filled(count, flipped(:atlas, failed))
@@ -20,6 +20,11 @@ test "a test that mostly fails by itself isn't grouped" {
   together = times(5, [:login, :refund])
   expect grouped_with_login(together + times(5, [:refund])) == [:login, :refund]
   expect grouped_with_login(together + times(6, [:refund])) == [:login]
+}
+
+test "a bug in one test doesn't part it from a test that's always unreliable with it" {
+  broken = List.filled(6, commit([run(:atlas, [:refund])]))
+  expect grouped_with_login(times(5, [:login, :refund]) + broken) == [:login, :refund]
 }
 
 test "links form chains, and separate chains stay apart" {
