@@ -1,4 +1,5 @@
 import ../rules/filter { all_days }
+import ../rules/groups { Groups }
 import ../rules/ledger { Ledger }
 import ../rules/samples { commit, flipped, run }
 
@@ -15,4 +16,17 @@ test "the board finds every planted bug, and gets most other failures right" {
   marks = mark(invention, Ledger(invention.commits).failures)
   expect marks.all(it => it.fault.cause != :breakage or it.right == it.failures)
   expect marks.sum(it => it.right) * 100 >= marks.sum(it => it.failures) * 85
+}
+
+test "a weak spot that strikes often is one group, and shares it with no other weak spot" {
+  set_time_limit(120s)
+  invention = builds.invent(each(0..100))
+  ledger = Ledger(invention.commits)
+  groups = Groups(ledger)
+  weak_spots = mark(invention, ledger.failures).filter(it => it.fault.cause == :unreliable)
+  expect Set.of(weak_spots.map(it => groups.leader(it.fault.tests[0]))).size == weak_spots.size
+
+  for spot in weak_spots.filter(it => it.right >= 10 * it.fault.tests.size) {
+    expect Set.of(spot.fault.tests.map(test => groups.leader(test))).size == 1
+  }
 }
