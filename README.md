@@ -41,7 +41,8 @@ first three are the brief's.
    a grid row adds up those of its test, branch or machine. A cell is never green over a failure
    that's showing, or that's hidden only for its cause. (totals.stet, columns.stet, grid.stet)
 5. **Two tests share a group exactly when a chain of tests that keep failing together joins them,**
-   as defined below. (groups.stet)
+   as defined below. Two that were unreliable together in 5 runs, and never apart, are one group
+   whatever else broke them. (groups.stet)
 6. **Each problem is listed once,** with all of its own failures and no others, and the costliest
    comes first. (problems.stet)
 7. **Fixes save a rerun exactly when they cover every failure of an earlier run of that commit.**
@@ -82,8 +83,8 @@ failed test only once, only a run that failed is rerun, and days and minutes are
   12 different tests, and on at least half of its commits that day. On a quiet day there may be too
   little evidence, and the tests are then called unreliable.
 - **Two tests keep failing together** if both failed in at least 5 runs, and in at least half of
-  the runs in which either did, leaving out a bad machine's failures. Such pairs chain into groups,
-  which no filter changes.
+  the runs in which either did, leaving out a bad machine's failures. It's enough if that's true of
+  their unreliable failures alone. Such pairs chain into groups, which no filter changes.
 - Every run tries every test, and a commit's runs all happen on the day that it was pushed.
 
 ## The code

@@ -79,20 +79,28 @@ fn is_bad_day(all: [Commit], machine: Machine, day: Int) -> Bool {
 
 // Every test is in one group, which may have no other. The group that cost most comes first.
 pub fn groups(all: [Entry]) -> List<List<Test>> {
-  telling = all.filter(it => it.cause != :bad_machine)
-  runs = telling.group_by(it => (it.hash, it.attempt)).values().map(run => run.map(it => it.test))
+  countings = [failed_runs(all, [:unreliable, :breakage]), failed_runs(all, [:unreliable])]
 
   var found = List<List<Test>>()
   for test in Test.all {
-    if not found.any(group => group.has(test)) { found.push(grown(runs, [test])) }
+    if not found.any(group => group.has(test)) { found.push(grown(countings, [test])) }
   }
 
   found.sorted_by(group => -cost(all.filter(it => group.has(it.test))))
 }
 
-fn grown(runs: [List<Test>], group: [Test]) -> List<Test> {
-  wider = Test.all.filter(test => group.any(it => it == test or fail_together(runs, it, test)))
-  if wider.size == group.size { wider } else { grown(runs, wider) }
+// Each run's tests that failed for one of these causes.
+fn failed_runs(all: [Entry], causes: [Cause]) -> List<List<Test>> {
+  counted = all.filter(it => causes.has(it.cause))
+  counted.group_by(it => (it.hash, it.attempt)).values().map(run => run.map(it => it.test))
+}
+
+fn grown(countings: [List<List<Test>>], group: [Test]) -> List<Test> {
+  wider = Test.all.filter(test => {
+    group.any(it => it == test or countings.any(runs => fail_together(runs, it, test)))
+  })
+
+  if wider.size == group.size { wider } else { grown(countings, wider) }
 }
 
 fn fail_together(runs: [List<Test>], one: Test, other: Test) -> Bool {

@@ -8,12 +8,16 @@ pub const min_shared_runs = 5
 pub type Groups { leaders: List<Test> }
   claim @leaders.size == Test.all.size
 
+pub spec fn keep_failing_together(failures: [Failure], one: Test, other: Test) -> Bool {
+  are_mostly_together(failures.filter(failure => failure.cause != :bad_machine), one, other)
+    or are_mostly_together(failures.filter(failure => failure.cause == :unreliable), one, other)
+}
+
 // Both failed in at least 5 runs, and in at least half of the runs in which either did. The numbers
 // are written out so that a slip in a constant is refused.
-pub spec fn keep_failing_together(failures: [Failure], one: Test, other: Test) -> Bool {
-  telling = failures.filter(failure => failure.cause != :bad_machine)
-  both = runs_with_both(telling, one, other)
-  either = telling.count(it => it.test == one) + telling.count(it => it.test == other) - both
+spec fn are_mostly_together(failures: [Failure], one: Test, other: Test) -> Bool {
+  both = runs_with_both(failures, one, other)
+  either = failures.count(it => it.test == one) + failures.count(it => it.test == other) - both
 
   both >= 5 and 2 * both >= either
 }
@@ -63,7 +67,12 @@ pub fn Groups.new(ledger: Ledger) -> Groups {
     }
   }
 
-  join(links(ledger))
+  // A bad machine fails unrelated tests together, which says nothing about them.
+  telling = ledger.failures.filter(failure => failure.cause != :bad_machine)
+
+  // A bug fails its test on every run, which can outnumber the flukes that it shares with another.
+  unreliable = ledger.failures.filter(failure => failure.cause == :unreliable)
+  join(links(telling) + links(unreliable))
 }
 
 pub spec fn has_no_tie_to_rest(failures: [Failure], side: [Test]) -> Bool {
@@ -115,19 +124,17 @@ pub fn Groups.by_cost(self, failures: [Failure]) -> List<List<Test>> {
 }
 
 // Two tests are linked if both failed in at least half of the runs in which either did.
-fn links(ledger: Ledger) -> List<(Test, Test)> {
+fn links(failures: [Failure]) -> List<(Test, Test)> {
+  proved require failures.all_distinct(failure => (failure.commit, failure.attempt, failure.test))
   claim every one: Test {
     every other: Test {
-      result.has((one, other))
-        == (one != other and keep_failing_together(ledger.failures, one, other))
+      result.has((one, other)) == (one != other and are_mostly_together(failures, one, other))
     }
   }
 
-  // A bad machine fails unrelated tests together, which says nothing about them.
-  telling = ledger.failures.filter(failure => failure.cause != :bad_machine)
-  shared = shared_runs(telling)
+  shared = shared_runs(failures)
   prove every test: Test {
-    runs_with_both(telling, test, test) == telling.count(it => it.test == test)
+    runs_with_both(failures, test, test) == failures.count(it => it.test == test)
   }
 
   var linked = List<(Test, Test)>()
@@ -136,11 +143,11 @@ fn links(ledger: Ledger) -> List<(Test, Test)> {
       linked.has(pair)
         == (not _rest.has(pair)
           and pair.0 != pair.1
-          and keep_failing_together(ledger.failures, pair.0, pair.1))
+          and are_mostly_together(failures, pair.0, pair.1))
     }
 
     either = shared[(one, one)] + shared[(other, other)] - both
-    prove shared[(one, one)] == runs_with_both(telling, one, one)
+    prove shared[(one, one)] == runs_with_both(failures, one, one)
     if one != other and both >= min_shared_runs and both * 2 >= either { linked.push((one, other)) }
   }
 

@@ -25,7 +25,8 @@ pub view Help(on.close) {
       <dt>"Groups"</dt>
       <dd>
         "Two tests are grouped if both failed in at least {min_shared_runs} runs, and in at least "
-        "half of the runs in which either did. Failures that a machine caused don't count."
+        "half of the runs in which either did. Failures that a machine caused don't count, and it's "
+        "enough if this is true of their unreliable failures alone."
       </dd>
       <dt>"Fixes"</dt>
       <dd>
