@@ -48,6 +48,16 @@ test "a tick stays with its problem through a filter, but not into a new history
   expect not tab.is_visible("Untick all")
 }
 
+test "a tick is still there after New history and Back, and after a reload" {
+  tab = open_tab("/")
+  tab.click("Fix problem 2")
+  tab.click("New history")
+  tab.back()
+  expect tab.is_checked("Fix problem 2")
+  tab.reload()
+  expect tab.is_checked("Fix problem 2")
+}
+
 test "ticks can be taken back, one at a time or all at once" {
   tab = open_tab("/")
   for place in [1, 2, 1] { tab.click("Fix problem {place}") }
