@@ -94,6 +94,7 @@ type Step =
   | show_all_dates
   | clear_filters
   | new_history
+  | new_history_and_back
   | reload
 
 type Steps = List<Step> where it.size <= 10
@@ -138,10 +139,11 @@ fn Expected.follow(edit self, tab: BrowserTab, step: Step) {
       expect history_in(tab) != @seed
       self = Expected(history_in(tab) else panic("the address names no history"))
     }
-    :reload => {
-      tab.reload()
-      @fixed.clear()
+    :new_history_and_back => {
+      tab.click("New history")
+      tab.back()
     }
+    :reload => tab.reload()
   }
 }
 
@@ -185,7 +187,8 @@ test "the board agrees with the model after each of many random steps" {
     kinds: List<Step> = [
       :click_cause(Cause.all[number % 3]), :click_row(number), :click_row(number),
       :click_problem(number), :tick_problem(number), :tick_problem(number),
-      :slide_last_day(number), :show_all_dates, :clear_filters, :new_history, :reload,
+      :slide_last_day(number), :show_all_dates, :clear_filters, :new_history,
+      :new_history_and_back, :reload,
     ]
     steps.push(kinds[rng.below(kinds.size)])
   }
@@ -200,6 +203,7 @@ test "a new history stays through every kind of step" {
     :tick_problem(3), :click_row(31), :click_row(26), :slide_last_day(70),
     :click_cause(:unreliable), :click_problem(1), :click_row(0), :show_all_dates, :reload,
     :clear_filters, :click_cause(:bad_machine), :click_problem(0), :tick_problem(0),
+    :new_history_and_back,
   ])
 }
 
@@ -227,6 +231,6 @@ test "no filter changes a history's groups, classes or minutes" {
 }
 
 test "the largest and smallest numbers name histories too" {
-  history = each(Int.min_value(), Int.max_value())
-  compare(open_tab("/?history={history}"), Expected(history))
+  set_time_limit(120s)
+  walk(each(Int.min_value(), Int.max_value()), [:tick_problem(0), :reload])
 }

@@ -74,3 +74,25 @@ test "only the savings on the chosen dates are counted" {
   tab.type("Last day", "13")
   expect tab.texts(css(".savings strong")) == ["{saved.with_commas()} min"]
 }
+
+test "each history keeps its own ticks, whichever tab makes them" {
+  set_time_limit(120s)
+  (one, same, other) = (open_tab("/"), open_tab("/"), open_tab("/?history=14"))
+  one.click("Fix problem 2")
+  other.click("Fix problem 1")
+  same.click("Fix problem 1")
+  expect one.has_text(css(".savings"), "Fixing 2 problems ")
+
+  // These two are the same suspect, ui/date_picker, in different histories.
+  same.click("Fix problem 2")
+  expect other.is_checked("Fix problem 1") and not one.is_checked("Fix problem 2")
+  other.click("Untick all")
+  expect one.is_checked("Fix problem 1") and not other.is_checked("Fix problem 1")
+}
+
+test "ticks still work when the browser can't save them" {
+  tab = open_tab("/")
+  tab.set_storage_full(true)
+  for place in [1, 2] { tab.click("Fix problem {place}") }
+  expect tab.has_text(css(".savings"), "Fixing 2 problems ")
+}
