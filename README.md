@@ -19,7 +19,8 @@ experimental, and has only been tried in Chromium.
 - **Click a failed cell,** or **Evidence**, to see every run of those commits and why each verdict
   was reached. In the grid, the left and right arrows and Enter do the same.
 - **New history** invents another, and **Answer key** reveals the faults that were planted in it.
-- The history and the filters are in the address, so Back and shared links work. Ticks aren't kept.
+- The history and the filters are in the address, so Back and shared links work. The browser
+  keeps each history's ticks until they're unticked, and a link doesn't carry them.
 
 ## The rules, and what's proved
 

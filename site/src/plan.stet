@@ -1,22 +1,29 @@
 // The problems that someone is thinking of fixing, and what that would have saved.
+import json { Json }
+import storage
 import ./board
 import ./rules/problems { Suspect }
 import ./rules/repairs { Repairs }
 
-pub var fixed: List<Suspect> = []
+// The browser keeps the ticks of every history, so that leaving one loses nothing.
+data Tick { seed: Int, suspect: Suspect }
+Tick is Json
 
+live ticks = storage.slot("build-health-ticks", List<Tick>())
+
+pub live fixed = @ticks.value.filter(tick => tick.seed == board.seed).map(tick => tick.suspect)
 pub live repairs = Repairs(board.ledger, board.groups, @fixed)
 pub live saved = @repairs.saved(board.failures)
 
 pub fn set_fixed(suspect: Suspect, is_fixed: Bool) {
-  @fixed.retain(other => other != suspect)
-  if is_fixed { @fixed.push(suspect) }
+  tick = Tick { seed: board.seed, suspect }
+  @ticks.change(all => {
+    all.retain(other => other != tick)
+    if is_fixed { all.push(tick) }
+  })
 }
 
-pub fn clear() { @fixed.clear() }
-
-task clear_for_new_history {
-  restart on board.seed
-
-  clear()
+pub fn clear() {
+  seed = board.seed
+  @ticks.change(all => all.retain(tick => tick.seed != seed))
 }

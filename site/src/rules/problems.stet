@@ -1,4 +1,5 @@
 // Sorts failures into likely problems, and ranks those by the minutes that they cost.
+import json { Json }
 import ./cause { Cause }
 import ./filter { Filter, Span }
 import ./groups { Groups }
@@ -7,6 +8,7 @@ import ./project { Machine, Test }
 
 // What someone would have to fix. Tests that are unreliable and were also broken are two problems.
 pub type Suspect = unreliable(leader: Test) | broken(leader: Test) | machine(Machine)
+pub Suspect is Json
 
 pub fn suspect_of(failure: Failure, groups: Groups) -> Suspect {
   claim result.cause() == failure.cause
