@@ -52,3 +52,15 @@ test "pointing at a cell describes it, even after the grid has shrunk" {
   tab.type("Last day", "9")
   expect tab.is_visible("shipping/labels, Sep 9: passed")
 }
+
+test "choosing a test doesn't make a machine's failed run a pass" {
+  cursor = css("#cursor-atlas")
+  tab = open_tab("/?days=8-8")
+  tab.press_in(cursor, "right")
+  expect tab.name_of(cursor) == "atlas, Sep 8, run 1 of commit 143613d: failed (unreliable test)"
+  expect tab.texts(css(".legend .pass")) == ["Passed"]
+
+  tab.click(css(".strip .name", text: "media/upload"))
+  expect tab.name_of(cursor) == "atlas (chosen tests only), Sep 8, run 1 of commit 143613d: passed"
+  expect tab.texts(css(".legend .pass")) == ["Chosen tests passed"]
+}
