@@ -1,6 +1,7 @@
 import test_tabs { BrowserTab, css, open_tab, role, wait }
 import ../model
 import ../rules/cause { Cause }
+import ../rules/project { Branch, Machine }
 
 with test_tabs
 
@@ -63,4 +64,22 @@ test "choosing a test doesn't make a machine's failed run a pass" {
   tab.click(css(".strip .name", text: "media/upload"))
   expect tab.name_of(cursor) == "atlas (chosen tests only), Sep 8, run 1 of commit 143613d: passed"
   expect tab.texts(css(".legend .pass")) == ["Chosen tests passed"]
+}
+
+test "under any filter, a plain pass means that nothing failed in the cell's runs" {
+  set_time_limit(120s)
+  only = each("", "breakage", "upload", "facets.login.unreliable", "rates.bad_machine")
+  entries = model.entries()
+  names = Machine.all.map(it => Text(it.name)) + Branch.all.map(it => Text(it.name))
+  tab = open_tab("/?only={only}")
+  for day in 1..100 by 11 {
+    tab.type("First day", "{day}")
+    for name in names {
+      said = tab.name_of(css("#cursor-{name}"))
+      if said.ends_with(": passed") and not said.contains("chosen tests only") {
+        own = entries.filter(it => it.machine.name == name or it.branch.name == name)
+        expect own.count(it => it.day == day) == 0
+      }
+    }
+  }
 }
