@@ -30,7 +30,9 @@ pub view RunGrid() {
       }
     </Section>
     <ul class="legend">
-      <li class="pass">"Passed"</li>
+      <li class="pass">
+        if board.filter.tests.is_empty() { "Passed" } else { "Chosen tests passed" }
+      </li>
       for cause in Cause.all { <li class="cause-{cause.name}">{cause.label}</li> }
       if not board.filter.causes.is_empty() {
         <li class="other-cause">"Failed for another cause"</li>

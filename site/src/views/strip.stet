@@ -77,7 +77,11 @@ view Marks(row: Row, count: Int, strong_percent: Int) {
 
 fn heading(choice: Choice, place: Int) -> Text {
   column = board.columns.get(place) else return ""
-  "{choice.label()}, {words.column(column, board.ledger.commits)}"
+
+  // A machine or a branch may pass the chosen tests in a run that failed.
+  is_partial = choice is not :test(_) and not board.filter.tests.is_empty()
+  scope = if is_partial { " (chosen tests only)" } else { "" }
+  "{choice.label()}{scope}, {words.column(column, board.ledger.commits)}"
 }
 
 fn outcome(row: Row, place: Int) -> Text {
