@@ -12,6 +12,11 @@ fn has_mark(tab: BrowserTab, path: Str, place: Int) -> Bool {
   tab.count(target) == 1 and (tab.attribute(target, "d") else "").contains("M{place}.")
 }
 
+fn point_at_day(tab: BrowserTab, label: Str, day: Int) {
+  cells = css("[aria-label='{label} runs'] .cells")
+  tab.point_at(cells, tab.bounding_box(cells).width * (F64(day) + 0.5) / 112.0, 5.0)
+}
+
 test "a day is green, or has the color of each cause that the test failed for" {
   entries = model.entries().filter(it => it.test == :facets)
   tab = open_tab("/?days=14-41")
@@ -82,4 +87,13 @@ test "under any filter, a plain pass means that nothing failed in the cell's run
       }
     }
   }
+}
+
+test "the arrow keys still work after the mouse is nudged" {
+  cursor = css("#cursor-upload")
+  tab = open_tab("/?only=upload")
+  tab.focus(cursor)
+  point_at_day(tab, "media/upload", 10)
+  tab.press("right")
+  expect tab.name_of(cursor).starts_with("media/upload, Sep 21: failed")
 }
