@@ -1,3 +1,4 @@
+import random
 import test_tabs { BrowserTab, css, open_tab, role, wait }
 import ../model
 import ../rules/cause { Cause }
@@ -96,4 +97,33 @@ test "the arrow keys still work after the mouse is nudged" {
   point_at_day(tab, "media/upload", 10)
   tab.press("right")
   expect tab.name_of(cursor).starts_with("media/upload, Sep 21: failed")
+}
+
+test "the cursor keeps the focus and its place through any mix of mouse and keys" {
+  set_time_limit(120s)
+  failing = model.entries().filter(it => it.test == :upload).map(it => it.day)
+  cursor = css("#cursor-upload")
+  var rng = random.new(each(0..3)), day = 0
+  tab = open_tab("/?only=upload")
+  tab.focus(cursor)
+  for _ in 0..20 {
+    match rng.below(4) {
+      0 => {
+        tab.press("left")
+        day = failing.filter(it => it < day).max() else day
+      }
+      1 => {
+        tab.press("right")
+        day = failing.filter(it => it > day).min() else day
+      }
+      2 => {
+        day = rng.below(112)
+        point_at_day(tab, "media/upload", day)
+      }
+      else => point_at_day(tab, "atlas", rng.below(112))
+    }
+
+    expect tab.is_focused(cursor)
+    expect tab.name_of(cursor).starts_with("media/upload, {model.date(day)}:")
+  }
 }
