@@ -13,7 +13,8 @@ path { fill: var(--cause); }
 .strength-1 { fill-opacity: 0.45; }
 .strength-2 { fill-opacity: 0.72; }
 
-.cursor { position: absolute; top: 0; height: 100%; min-width: 0; min-height: 0; padding: 0; border-radius: 1px; background: none; }
+.cursor { position: absolute; top: 0; height: 100%; min-width: 0; min-height: 0; padding: 0; border: 0; border-radius: 1px; background: none; }
+.cursor span { position: absolute; inset: 0; }
 .cursor.idle { cursor: default; }
 .cells:hover .cursor { outline: 1.5px solid var(--foreground); }
 

@@ -22,6 +22,7 @@ pub view Strip(choice: Choice) {
 
 view Cells(choice: Choice, row: Row, count: Int) {
   var pointed = 0
+  var jumps = 0
 
   // The columns may have become fewer since the cursor was put there.
   live place = min(@pointed, count - 1)
@@ -30,6 +31,7 @@ view Cells(choice: Choice, row: Row, count: Int) {
 
   fn jump_to(next: Int?) {
     @pointed = next else return
+    @jumps += 1
     Window.focus(@id)
   }
 
@@ -47,9 +49,10 @@ view Cells(choice: Choice, row: Row, count: Int) {
   >
     // A branch or a machine collects every test's failures, so it takes more to stand out.
     <Marks row={row} count={count} strong_percent={if choice is :test(_) { 16 } else { 70 }}/>
-    // The key makes each cell a new element, which gets a new tooltip.
+    // Only a new element gets a new tooltip. So a key replaces the button, but the mouse replaces
+    // just what's inside it, which leaves the focus where it was.
     <button
-      key={@place}
+      key={@jumps}
       id={@id}
       class="plain cursor"
       class.idle={not row.failed.any(cell => cell.place == @place)}
@@ -59,7 +62,9 @@ view Cells(choice: Choice, row: Row, count: Int) {
       style.width="{words.share(1, count)}%"
       on.keydown.left.prevent={jump_to(row.failed.last_where(cell => cell.place < @place)?.place)}
       on.keydown.right.prevent={jump_to(row.failed.first_where(cell => cell.place > @place)?.place)}
-    ></button>
+    >
+      <span key={@place} data-tip={@tip}></span>
+    </button>
   </div>
 }
 
