@@ -127,3 +127,11 @@ test "the cursor keeps the focus and its place through any mix of mouse and keys
     expect tab.name_of(cursor).starts_with("media/upload, {model.date(day)}:")
   }
 }
+
+test "the keyboard can find out which commit a green run was for" {
+  hash = model.commits().filter(commit => commit.day == 8)[1].hash
+  cursor = css("#cursor-upload")
+  tab = open_tab("/?days=8-8")
+  tab.press_in(cursor, "shift+right")
+  expect tab.name_of(cursor) == "media/upload, Sep 8, run 1 of commit {hash}: passed"
+}
