@@ -135,3 +135,18 @@ test "the keyboard can find out which commit a green run was for" {
   tab.press_in(cursor, "shift+right")
   expect tab.name_of(cursor) == "media/upload, Sep 8, run 1 of commit {hash}: passed"
 }
+
+test "Shift and the arrows reach every column, and stop at the ends" {
+  set_time_limit(120s)
+  tab = open_tab(each("/?days=8-8", "/?days=3-12"))
+  cursor = css(each("#cursor-upload", "#cursor-atlas"))
+  last = tab.count(css(".bar")) - 1
+  tab.focus(cursor)
+  var place = 0
+  for step in List.filled(last + 2, 1) + List.filled(last + 2, -1) {
+    tab.press(if step > 0 { "shift+right" } else { "shift+left" })
+    place = (place + step).clamp(0, last)
+    bar = tab.name_of(css(".bar:nth-child({place + 1})"))
+    expect tab.name_of(cursor).contains(", {bar.cut(':').0}:")
+  }
+}
