@@ -17,7 +17,8 @@ experimental, and has only been tried in Chromium.
   or fewer are showing, the grid and the chart give each run its own column.
 - **Click a test, branch, machine, cause or problem** to narrow the board, or type its name.
 - **Click a failed cell,** or **Evidence**, to see every run of those commits and why each verdict
-  was reached. In the grid, the left and right arrows and Enter do the same.
+  was reached. In the grid, the left and right arrows and Enter do the same, and with Shift the
+  arrows stop at every cell.
 - **New history** invents another, and **Answer key** reveals the faults that were planted in it.
 - The history and the filters are in the address, so Back and shared links work. The browser
   keeps each history's ticks until they're unticked, and a link doesn't carry them.

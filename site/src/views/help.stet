@@ -37,7 +37,7 @@ pub view Help(on.close) {
       <dd>
         "A stronger color means that more of the day's runs failed. Narrow it to {max_run_columns} "
         "runs, and each gets its own column. The left and right arrow keys step through a row's "
-        "failures, and Enter opens their evidence."
+        "failures, or with Shift through all of its cells, and Enter opens a failure's evidence."
       </dd>
     </dl>
   </dialog.Dialog>

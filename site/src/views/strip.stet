@@ -29,7 +29,19 @@ view Cells(choice: Choice, row: Row, count: Int) {
   live tip = "{heading(choice, @place)}: {outcome(row, @place)}"
   live id: HtmlName = "cursor-{choice.id()}"
 
-  fn jump_to(next: Int?) {
+  fn follow_key(event: KeyEvent) {
+    // The browser has these for Back and Forward.
+    if event.alt or event.meta or event.ctrl { return }
+
+    next: Int? = match event.key {
+      "ArrowLeft" if event.shift => max(@place - 1, 0)
+      "ArrowRight" if event.shift => min(@place + 1, count - 1)
+      "ArrowLeft" => row.failed.last_where(cell => cell.place < @place)?.place
+      "ArrowRight" => row.failed.first_where(cell => cell.place > @place)?.place
+      else => return
+    }
+
+    event.prevent_default()
     @pointed = next else return
     @jumps += 1
     Window.focus(@id)
@@ -60,8 +72,7 @@ view Cells(choice: Choice, row: Row, count: Int) {
       data-tip={@tip}
       style.left="{words.share(@place, count)}%"
       style.width="{words.share(1, count)}%"
-      on.keydown.left.prevent={jump_to(row.failed.last_where(cell => cell.place < @place)?.place)}
-      on.keydown.right.prevent={jump_to(row.failed.first_where(cell => cell.place > @place)?.place)}
+      on.keydown={follow_key(event)}
     >
       <span key={@place} data-tip={@tip}></span>
     </button>
