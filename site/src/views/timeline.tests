@@ -108,6 +108,30 @@ test "going Back in the middle of a drag on the chart abandons it" {
   expect shows_days(tab, 10, 29)
 }
 
+test "Back abandons a drag even if it leaves as many columns as before" {
+  tab = open_tab("/?days=10-29")
+  start_drag(tab, timeline, 12, 52)
+  tab.pointer_up()
+  start_drag(tab, chart, 2, 8, count: 20)
+  tab.back()
+  tab.pointer_up()
+  expect shows_days(tab, 10, 29)
+}
+
+test "a second finger doesn't take over a drag" {
+  set_time_limit(120s)
+  tab = open_blank_tab()
+  tab.add_touch_screen()
+  tab.visit("/")
+  tab.finger_down(css(timeline), 50.0, 10.0)
+  tab.finger_move(css(timeline), 200.0, 10.0)
+  dragged = tab.texts(css(".timeline h2"))
+  tab.finger_down(css(timeline), 400.0, 10.0, finger: 2)
+  tab.finger_up(finger: 2)
+  tab.finger_up()
+  expect tab.texts(css(".timeline h2")) == dragged
+}
+
 test "the window covers just the chosen days" {
   tab = open_tab("/?days=10-30")
   days = tab.bounding_boxes(css(".days i"))
