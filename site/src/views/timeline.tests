@@ -132,6 +132,32 @@ test "a second finger doesn't take over a drag" {
   expect tab.texts(css(".timeline h2")) == dragged
 }
 
+type Interruption = back | brief_touch | lasting_touch
+
+test "an interrupted drag chooses its own dates, or none if the board has changed" {
+  set_time_limit(120s)
+  brush = css(each(timeline, chart))
+  interruption = each(Interruption.back, Interruption.brief_touch, Interruption.lasting_touch)
+  tab = open_blank_tab()
+  tab.add_touch_screen()
+  tab.visit("/")
+  tab.click(each(css(".masthead .primary"), css(".tile.cause-breakage")))
+
+  day_width = tab.bounding_box(brush).width / 112.0
+  tab.finger_down(brush, 10.5 * day_width, 10.0)
+  tab.finger_move(brush, 40.5 * day_width, 10.0)
+  if interruption == :back {
+    tab.back()
+  } else {
+    tab.finger_down(brush, 80.5 * day_width, 10.0, finger: 2)
+  }
+
+  if interruption == :brief_touch { tab.finger_up(finger: 2) }
+  tab.finger_up()
+  if interruption == :lasting_touch { tab.finger_up(finger: 2) }
+  expect if interruption == :back { shows_days(tab, 0, 111) } else { shows_days(tab, 10, 40) }
+}
+
 test "the window covers just the chosen days" {
   tab = open_tab("/?days=10-30")
   days = tab.bounding_boxes(css(".days i"))
