@@ -1,4 +1,5 @@
 // Lets someone drag across a row of equal columns.
+import router
 import ./words
 
 // The columns where a drag began, and where it is now.
@@ -15,7 +16,8 @@ pub view Brush(count: Int, is_marked: Bool, children: view(), on.move: Stroke?, 
   var pointer = 0
 
   fn begin(event: PointerEvent) {
-    if event.button != 0 { return }
+    is_second_finger = @stroke is not none and event.id != @pointer
+    if event.button != 0 or is_second_finger { return }
     @pointer = event.id
     @stroke = Stroke { from: column_at(event, count), to: column_at(event, count) }
   }
@@ -39,8 +41,8 @@ pub view Brush(count: Int, is_marked: Bool, children: view(), on.move: Stroke?, 
     on.move(none)
   }
 
-  task abandon_if_columns_change {
-    restart on count
+  task abandon_if_board_changes {
+    restart on count, router.url
 
     let_go()
   }

@@ -141,7 +141,8 @@ test "an interrupted drag chooses its own dates, or none if the board has change
   tab = open_blank_tab()
   tab.add_touch_screen()
   tab.visit("/")
-  tab.click(each(css(".masthead .primary"), css(".tile.cause-breakage")))
+  earlier_click = css(each(".masthead .primary", ".tile.cause-breakage"))
+  if interruption == :back { tab.click(earlier_click) }
 
   day_width = tab.bounding_box(brush).width / 112.0
   tab.finger_down(brush, 10.5 * day_width, 10.0)
