@@ -16,6 +16,12 @@ test "a machine can be found by typing, and removed by its chip" {
   expect tab.is_disabled("Clear filters")
 }
 
+test "spaces round a name don't hide it" {
+  tab = open_tab("/")
+  tab.type("Filters", each("comet ", " comet", "comet\u{a0}"))
+  expect tab.count(role(:option, "comet")) == 1
+}
+
 test "a search that finds nothing says so, and filters nothing" {
   tab = open_tab("/")
   tab.type("Filters", "zzz")
