@@ -1,6 +1,7 @@
 // Shows what's chosen, and finds more to choose by typing.
 import icons { Icon }
 import text_search
+import unicode
 import widgets/combobox { MultiSelect, Option }
 import ../board
 import ../rules/choice { Choice, all_choices, with_choices }
@@ -8,7 +9,8 @@ import ../rules/filter { Filter }
 
 pub view FilterBar() {
   var search = ""
-  live matches = all_choices().filter(choice => text_search.contains(choice.label(), @search))
+  live typed = Text(unicode.trim(@search))
+  live matches = all_choices().filter(choice => text_search.contains(choice.label(), @typed))
   live runs = board.columns.sum(column => Int(column.runs.size))
 
   <div class="filter-bar">
