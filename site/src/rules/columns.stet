@@ -33,6 +33,10 @@ pub spec fn belongs_in(failure: Failure, column: Column) -> Bool {
   failure.day == column.day and has_run(column.runs, failure.commit, failure.attempt)
 }
 
+pub spec fn is_in_a_column(run: ShownRun, columns: [Column]) -> Bool {
+  any column in columns { column.runs.has(run) }
+}
+
 pub fn columns_for(ledger: Ledger, filter: Filter) -> List<Column> {
   claim result.sum(column => lost_minutes(column.failures)) == lost_minutes(filter.failures(ledger))
   claim every column in result {
@@ -52,6 +56,21 @@ pub fn columns_for(ledger: Ledger, filter: Filter) -> List<Column> {
     }
   }
 
+  // Nothing else is muted.
+  claim every column in result {
+    every failure in column.muted {
+      Filter { ..filter, causes: [] }.failures(ledger).has(failure)
+        and not filter.shows(failure)
+        and belongs_in(failure, column)
+    }
+  }
+
+  // The columns have every run that the filter shows, even if it passed, and no other.
+  claim every run: ShownRun {
+    is_in_a_column(run, result)
+      == (is_real(run, ledger) and filter.shows_run(run.day, run.branch, run.machine))
+  }
+
   var columns = empty_columns(shown_runs(ledger, filter), filter)
   places = places_of_runs(columns)
   spec empty = columns
@@ -68,6 +87,10 @@ pub fn columns_for(ledger: Ledger, filter: Filter) -> List<Column> {
       any column in columns { column.muted.has(it) and belongs_in(it, column) }
     }
 
+    invariant every column in columns {
+      every it in column.muted { muted.has(it) and belongs_in(it, column) }
+    }
+
     invariant every column in columns { column.failures.is_empty() }
     invariant have_same_runs(columns, empty)
 
@@ -79,6 +102,10 @@ pub fn columns_for(ledger: Ledger, filter: Filter) -> List<Column> {
     invariant columns.sum(column => lost_minutes(column.failures)) == lost_minutes(shown[..done])
     invariant every it in muted {
       any column in columns { column.muted.has(it) and belongs_in(it, column) }
+    }
+
+    invariant every column in columns {
+      every it in column.muted { muted.has(it) and belongs_in(it, column) }
     }
 
     invariant have_same_runs(columns, empty)
@@ -103,8 +130,8 @@ spec fn have_same_runs(columns: [Column], others: [Column]) -> Bool {
 }
 
 fn shown_runs(ledger: Ledger, filter: Filter) -> List<ShownRun> {
-  claim every run in result {
-    is_real(run, ledger) and filter.shows_run(run.day, run.branch, run.machine)
+  claim every run: ShownRun {
+    result.has(run) == (is_real(run, ledger) and filter.shows_run(run.day, run.branch, run.machine))
   }
 
   var shown = List<ShownRun>()
@@ -124,6 +151,10 @@ fn empty_columns(runs: [ShownRun], filter: Filter) -> List<Column> {
   claim every column in result { column.failures.is_empty() }
   claim every column in result {
     every run in column.runs { runs.has(run) and run.day == column.day }
+  }
+
+  claim every run in runs {
+    if filter.days.has(run.day) { is_in_a_column(run, result) }
   }
 
   if runs.size <= max_run_columns {

@@ -1,7 +1,7 @@
 // The pass-and-fail grid, which has a row for a test, a branch or a machine.
 import ./cause { Cause }
 import ./choice { Choice, with_choices }
-import ./columns { Column }
+import ./columns { Column, ShownRun }
 import ./filter { Filter }
 import ./ledger { Failure, lost_minutes }
 
@@ -29,6 +29,28 @@ pub spec fn has_failure_about(choice: Choice, column: Column) -> Bool {
     or (any failure in column.muted { is_about(failure, choice) })
 }
 
+pub spec fn has_right_causes(cell: Cell, choice: Choice, columns: [Column]) -> Bool {
+  0 <= cell.place < columns.size and every cause: Cause {
+    cell.causes.has(cause) == shows_cause(choice, columns[cell.place], cause)
+  }
+}
+
+spec fn shows_cause(choice: Choice, column: Column, cause: Cause) -> Bool {
+  any failure in column.failures { is_about(failure, choice) and failure.cause == cause }
+}
+
+pub spec fn has_run_about(choice: Choice, column: Column) -> Bool {
+  any run in column.runs { is_run_about(run, choice) }
+}
+
+spec fn is_run_about(run: ShownRun, choice: Choice) -> Bool {
+  match choice {
+    :machine(machine) => run.machine == machine
+    :branch(branch) => run.branch == branch
+    :cause(_) | :test(_) => true
+  }
+}
+
 pub fn row_for(choice: Choice, columns: [Column]) -> Row {
   claim result.minutes == minutes_about(choice, columns)
 
@@ -41,11 +63,22 @@ pub fn row_for(choice: Choice, columns: [Column]) -> Row {
     has_failure_about(choice, column) == any cell in result.failed { cell.place == place }
   }
 
+  // A cell has the colors of just the classes that its failures were given.
+  claim every cell in result.failed { has_right_causes(cell, choice, columns) }
+
+  // Where nothing failed, a cell is green exactly when something ran.
+  claim every place, column in columns {
+    if not has_failure_about(choice, column) {
+      result.passed.has(place) == has_run_about(choice, column)
+    }
+  }
+
   own = filter_for(choice)
 
   var row = Row {}
   for place, column in columns {
     invariant row.minutes == minutes_about(choice, columns[..place])
+    invariant every cell in row.failed { has_right_causes(cell, choice, columns) }
 
     runs = column.runs.count(run => own.shows_run(run.day, run.branch, run.machine))
     shown = column.failures.filter(failure => own.shows(failure))
@@ -58,6 +91,7 @@ pub fn row_for(choice: Choice, columns: [Column]) -> Row {
 
     failed_runs = Set.of(failures.map(failure => (failure.commit, failure.attempt))).size
     causes = Cause.all.filter(cause => shown.any(failure => failure.cause == cause))
+    prove every cause: Cause { causes.has(cause) == shows_cause(choice, column, cause) }
     row.failed.push(Cell { place, runs, failed_runs, causes })
     row.minutes += lost_minutes(shown)
   }
@@ -71,6 +105,9 @@ pub fn failures_in(choice: Choice, column: Column) -> List<Failure> {
 
 fn filter_for(choice: Choice) -> Filter {
   claim every failure: Failure { result.shows(failure) == is_about(failure, choice) }
+  claim every run: ShownRun {
+    result.shows_run(run.day, run.branch, run.machine) == is_run_about(run, choice)
+  }
 
   with_choices(Filter {}, [choice])
 }

@@ -58,6 +58,17 @@ pub fn Problem.days(self) -> Span? {
 
 // Narrows `filter` to this problem's failures.
 pub fn Problem.singled_out(self, filter: Filter) -> Filter {
+  // It hides none of the problem's own failures that were showing, and shows no other class.
+  claim every groups: Groups {
+    every failure in @failures {
+      if filter.shows(failure) and suspect_of(failure, groups) == @suspect { result.shows(failure) }
+    }
+  }
+
+  claim every failure: Failure {
+    if result.shows(failure) { failure.cause == @suspect.cause() }
+  }
+
   by_cause = Filter { ..filter, causes: [@suspect.cause()] }
   match @suspect {
     :machine(machine) => Filter { ..by_cause, machines: [machine] }
