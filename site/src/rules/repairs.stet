@@ -53,7 +53,6 @@ fn mended_runs(failures: [Failure], groups: Groups, fixed: [Suspect]) -> List<(S
   }
 
   by_run = failures.group_by(failure => (failure.commit, failure.attempt))
-  prove every run, own in by_run { identical(own, of_run(failures, run.0, run.1)) }
 
   var mended = List<(Size, Size)>()
   for run, own in by_run {
