@@ -10,12 +10,34 @@ experimental, and has only been tried in Chromium.
     stet prove          # proves the claims
     stet release        # writes a static site to site/dist
 
+## Open questions for the owner
+
+The brief doesn't settle these. The figures are from the answer keys of histories 0 to 9,999.
+
+1. **Should thin evidence be enough for "real breakage"?** A test that never passed on its commit is
+   called one, even if nobody reran it or only a bad machine tried it. Of the failures called real,
+   13% came from an unreliable test or a bad machine. A fourth class, "not enough evidence", could
+   take the doubtful ones.
+2. **Should a machine stay suspect between its bad days?** Each day is judged alone, and 6% of the
+   failures that machines caused are blamed on "unreliable" tests. Using the days on either side
+   should catch more, but would also put more tests' own flukes down to a machine, as 3% are now.
+3. **Should tests be grouped for breaking together?** They are, and in 5% of histories that makes
+   one problem of two separate bugs. In 0.2%, one bug's tests stay apart. Breakages could be grouped
+   by branch and dates instead.
+4. **With a test chosen, should a machine's or branch's cell be green if other tests failed?** It
+   is, and says "chosen tests only". Gray would show those failures, but cover much of the row.
+5. **With a test chosen, should Fix still cover its whole group?** It does, though the problem is
+   then titled with just that test. It could name the hidden tests, or fix only those showing.
+6. **Is the wait for a bug to be fixed lost time?** Only reruns count, so a breakage that nobody
+   reran costs nothing, and ranks last.
+
 ## Using it
 
 - **Fix these first** ranks the likely problems. Tick **Fix** to see what a repair would have saved.
 - **Drag across the timeline or the chart** to choose dates. Escape abandons a drag. Once 100 runs
   or fewer are showing, the grid and the chart give each run its own column.
-- **Click a test, branch, machine, cause or problem** to narrow the board, or type its name.
+- **Click a test, branch, machine, cause or problem** to narrow the board. All but a problem can
+  also be found by typing.
 - **Click a failed cell,** or **Evidence**, to see every run of those commits and why each verdict
   was reached. In the grid, the left and right arrows and Enter do the same, and with Shift the
   arrows stop at every cell.
@@ -37,11 +59,14 @@ first three are the brief's.
    all the reruns' minutes. (ledger.stet)
 3. **Hiding runs never changes how a failure is classed.** A filter gives just the failures that
    match it, once each, with the class and minutes that they have in the whole history. Under no
-   filter does a rerun count for more than it took. (filter.stet)
+   filter does a rerun count for more than it took. Singling out a problem hides none of its failures
+   that were showing. (filter.stet, problems.stet)
 4. **Minutes go to the right place.** Each cause and each day gets just its own failures' minutes,
    and waiting is kept apart from rerunning. A failure's minutes are in the column for its run, and
    a grid row adds up those of its test, branch or machine. A cell is never green over a failure
-   that's showing, or that's hidden only for its cause. (totals.stet, columns.stet, grid.stet)
+   that's showing, or that's hidden only for its cause, nor where nothing ran. Its colors are just
+   the classes of its failures that are showing. The columns have every run that the filter lets
+   through, and no other. (totals.stet, columns.stet, grid.stet)
 5. **Two tests share a group exactly when a chain of tests that keep failing together joins them,**
    as defined below. Two that were unreliable together in 5 runs, and never apart, are one group
    whatever else broke them. (groups.stet)
@@ -64,9 +89,9 @@ These are only tested too:
 
 - All that the page draws. Page tests read the figures, bars and cells back, and compare most of
   them with that model.
-- The counts of runs and commits, the causes that color a cell, the order of the grid's groups, the
-  evidence and the table of tests.
-- Which filter a click or an address gives.
+- The counts of runs and commits, the order of the grid's groups, the evidence and the table of
+  tests.
+- Exactly which filter a click or an address gives, and that ticks are kept.
 - That a rerun's spare minutes fall to each test in turn.
 - The invented history and its answer key.
 
