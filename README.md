@@ -10,25 +10,30 @@ experimental, and has only been tried in Chromium.
     stet prove          # proves the claims
     stet release        # writes a static site to site/dist
 
-## Open questions for the owner
+## What the owner decided, and its limits
 
-The brief doesn't settle these. The figures are from the answer keys of histories 0 to 9,999.
+The figures are from the answer keys of histories 0 to 9,999.
 
-1. **Should thin evidence be enough for "real breakage"?** A test that never passed on its commit is
-   called one, even if nobody reran it or only a bad machine tried it. Of the failures called real,
-   13% came from an unreliable test or a bad machine. A fourth class, "not enough evidence", could
-   take the doubtful ones.
-2. **Should a machine stay suspect between its bad days?** Each day is judged alone, and 6% of the
-   failures that machines caused are blamed on "unreliable" tests. Using the days on either side
-   should catch more, but would also put more tests' own flukes down to a machine, as 3% are now.
-3. **Should tests be grouped for breaking together?** They are, and in 5% of histories that makes
-   one problem of two separate bugs. In 0.2%, one bug's tests stay apart. Breakages could be grouped
-   by branch and dates instead.
-4. **With a test chosen, should a machine's or branch's cell be green if other tests failed?** It
-   is, and says "chosen tests only". Gray would show those failures, but cover much of the row.
-5. **With a test chosen, should Fix still cover its whole group?** It does, though the problem is
-   then titled with just that test. It could name the hidden tests, or fix only those showing.
-6. **Is the wait for a bug to be fixed lost time?** Only reruns count, so a breakage that nobody
+1. **There are three classes.** A test that never passed on its commit is a real breakage, even if
+   nobody reran it or only a bad machine tried it. Of the failures called real, 13% came from an
+   unreliable test or a bad machine.
+2. **Each machine's day is judged alone.** So 6% of the failures that machines caused are blamed on
+   "unreliable" tests, and 3% of tests' own flukes are put down to a machine.
+3. **Breakages go by branch and commits.** A test's *stretch* is a row of two or more consecutive
+   commits of one branch, as long as it can be, on each of which that test is a real breakage. Other
+   branches' commits and idle days don't interrupt it, and it comes from the whole history.
+   - Stretches with the same branch, first commit and last commit are one problem, and any others
+     are separate. Its title ends with the branch. Its row names its first commit, and the branch's
+     next commit after its last, or else says "still broken".
+   - The other real breakages are one problem to a group of tests, marked "Isolated commits".
+   - Two bugs on exactly the same commits are one problem, and two flukes in a row are a stretch.
+4. **With a test chosen, a machine's or branch's cell is green even if other tests failed.** It's
+   marked "chosen tests only".
+5. **A problem keeps its name under a filter, and Fix covers all of it.** Its title and its line of
+   tests name every test that has a failure in it, anywhere in the history. A test with none of
+   those failures showing is dimmed, and marked "(hidden)". The row's minutes, commits and dates
+   count only what's showing. A bad machine is named for the machine, and has no line of tests.
+6. **Only reruns are lost time.** The wait for a bug to be fixed isn't, so a breakage that nobody
    reran costs nothing, and ranks last.
 
 ## Using it
