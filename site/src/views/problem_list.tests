@@ -1,4 +1,4 @@
-import test_tabs { css, open_tab }
+import test_tabs { BrowserTab, css, open_tab }
 import ../model
 
 with test_tabs
@@ -65,4 +65,73 @@ test "a short list ends with the commit that cost most" {
   by_commit = entries.group_by(it => it.hash).values()
   hash = by_commit.sorted_by(own => -model.cost(own))[0][0].hash
   expect open_tab("/?only=upload.bad_machine").texts(css(".example code")) == [hash]
+}
+
+// A problem's title, its minutes, its commits and dates, and where it broke.
+fn row(tab: BrowserTab, number: Int) -> List<Text> {
+  tab.texts(css(".problem:nth-child({number}) :is(.title, strong, .reach, .origin)"))
+}
+
+fn number_of(tab: BrowserTab, title: Str) -> Int {
+  1 + (tab.texts(css(".problem .title")).find(title) else panic("no problem has that title"))
+}
+
+test "two bugs that overlap on one branch are two problems, each with its own Fix" {
+  tab = open_tab("/?history=11")
+  tab.click(css(".more"))
+  prices = number_of(tab, "3 cart and checkout tests on feat/new-search")
+  header = number_of(tab, "orders/export_csv on feat/new-search")
+  expect row(tab, prices)[1..]
+    == ["413 min", "12 commits, Nov 30 – Dec 3", "Broke at ccc4f64, passed again at 8225dce"]
+  expect row(tab, header)[1..]
+    == ["64 min", "8 commits, Dec 2 – Dec 3", "Broke at 0e80e07, passed again at 8225dce"]
+
+  for (number, saved) in [(prices, "209 min"), (header, "0 min")] {
+    tab.click("Fix problem {number}")
+    expect tab.texts(css(".savings strong")) == [saved]
+    tab.click("Untick all")
+  }
+
+  tab.click("Evidence for problem {header}")
+  expect tab.texts(css("dialog h2")) == ["orders/export_csv on feat/new-search"]
+  expect tab.has_text(css("dialog hgroup"), "64 min lost on 8 commits.")
+}
+
+test "a bug's dates leave out a lone failure from ten weeks before" {
+  tab = open_tab("/?history=2")
+  tab.click(css(".more"))
+  expect tab.count(css(".problem")) == 33
+  expect tab.texts(css(".tile strong")) == ["16,061 min", "11,057 min", "3,413 min", "1,591 min"]
+  expect row(tab, 8) == [
+    "auth/reset_password on main",
+    "575 min",
+    "19 commits, Nov 30 – Dec 2",
+    "Broke at c354438, passed again at 78adddd",
+  ]
+  expect row(tab, number_of(tab, "auth/reset_password"))[1..]
+    == ["0 min", "1 commit, Sep 21", "Isolated commits"]
+}
+
+test "a filter doesn't change where a bug began or ended" {
+  expect row(open_tab("/?history=2&days=92-92&only=delta"), 2) == [
+    "auth/reset_password on main",
+    "16 min",
+    "2 commits, Dec 1",
+    "Broke at c354438, passed again at 78adddd",
+  ]
+}
+
+test "ticking a stretch leaves its test's isolated commits unticked, even after a reload" {
+  tab = open_tab("/?history=2")
+  tab.click(css(".more"))
+  expect row(tab, 13)[..2] == ["ui/date_picker on release", "379 min"]
+  expect row(tab, 18) == ["ui/date_picker", "21 min", "1 commit, Nov 1", "Isolated commits"]
+
+  tab.click("Fix problem 13")
+  for _ in 0..2 {
+    expect tab.texts(css(".savings strong")) == ["411 min"]
+    expect tab.is_checked("Fix problem 13") and not tab.is_checked("Fix problem 18")
+    tab.reload()
+    tab.click(css(".more"))
+  }
 }
