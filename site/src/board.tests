@@ -69,6 +69,8 @@ fn compare_problems(tab: BrowserTab, ranked: [List<Entry>]) {
   if tab.count(css(".problem")) < ranked.size { tab.click(css(".more")) }
   expect tab.texts(css(".problem strong")) == ranked.map(own => model.cost_text(own))
   expect tab.texts(css(".problem .kind")) == ranked.map(own => Text(own[0].cause.label))
+  expect tab.texts(css(".problem .origin"))
+    == ranked.filter(own => own[0].cause == :breakage).map(own => model.origin(own[0]))
 
   members = ranked.filter(own => own[0].cause != :bad_machine).map(own => {
     Test.all.filter(test => own.any(it => it.test == test)).map(test => Text(test.name))

@@ -14,9 +14,13 @@ pub data Entry {
   machine: Machine,
   test: Test,
   cause: Cause,
+  stretch: Ends?,
   waiting: Int = 0,
   rerunning: Int = 0,
 }
+
+// The hashes of a stretch's first and last commits, and of its branch's next one.
+pub data Ends { first: Text, last: Text, next: Text? }
 
 pub fn commits(seed: Int = board.first_seed) -> List<Commit> { builds.invent(seed).commits }
 
@@ -33,6 +37,7 @@ pub fn entries(seed: Int = board.first_seed) -> List<Entry> {
         machine: run.machine,
         test,
         cause: cause_of(all, commit, run.machine, test),
+        stretch: stretch_of(all, commit, test),
       })
 
       // The next run's minutes are dealt out one at a time, like cards.
@@ -57,6 +62,30 @@ fn cause_of(all: [Commit], commit: Commit, machine: Machine, test: Test) -> Caus
   if passes.is_empty() { return :breakage }
   if passes.all(run => run.machine == machine) { return :unreliable }
   if is_bad_day(all, machine, commit.day) { :bad_machine } else { :unreliable }
+}
+
+// Cuts the branch at each commit that passed the test, and takes the piece that has this commit.
+fn stretch_of(all: [Commit], commit: Commit, test: Test) -> Ends? {
+  if not always_failed(commit, test) { return none }
+
+  var piece = List<Text>(), next: Text? = none
+  for other in all {
+    if other.branch != commit.branch { continue }
+    if always_failed(other, test) {
+      piece.push(other.hash)
+    } else if piece.has(commit.hash) {
+      next = other.hash
+      break
+    } else {
+      piece.clear()
+    }
+  }
+
+  if piece.size < 2 { none } else { Ends { first: piece[0], last: piece[piece.size - 1], next } }
+}
+
+fn always_failed(commit: Commit, test: Test) -> Bool {
+  commit.runs.all(run => run.failed.has(test))
 }
 
 fn is_bad_day(all: [Commit], machine: Machine, day: Int) -> Bool {
@@ -116,9 +145,17 @@ pub fn problems(shown: [Entry], all_groups: [List<Test>]) -> List<List<Entry>> {
 // Names what would have to be fixed for this failure to go away.
 pub fn culprit(entry: Entry, all_groups: [List<Test>]) -> Text {
   if entry.cause == :bad_machine { return entry.machine.name }
+  if entry.stretch is some(ends) { return "{entry.branch.name} from {ends.first} to {ends.last}" }
 
   place = all_groups.find_where(group => group.has(entry.test)) else panic("in no group")
   "{entry.cause.name} in group {place}"
+}
+
+// What the row for a real breakage says about its commits.
+pub fn origin(entry: Entry) -> Text {
+  ends = entry.stretch else return "Isolated commits"
+  next = ends.next else return "Broke at {ends.first}, still broken"
+  "Broke at {ends.first}, passed again at {next}"
 }
 
 // The entries whose rerun wouldn't have happened, if the culprits in `fixed` had been fixed. Each
