@@ -15,6 +15,11 @@ pub fn flipped(machine: Machine, failed: [Test], day: Day = 0) -> Commit {
   commit([run(machine, failed), run(:ember, [])], day: day)
 }
 
+// A commit whose tests fail on its only run.
+pub fn broken(failed: [Test], day: Day = 0, branch: Branch = :main) -> Commit {
+  commit([run(:atlas, failed)], day: day, branch: branch)
+}
+
 // A generated history uses few tests, machines and days, so that they often coincide.
 pub type Few = Int where 0 <= it < 3
 pub data RunSketch { machine: Few, waiting: u8, running: u8, failed: (Bool, Bool, Bool) }
