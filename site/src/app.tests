@@ -27,6 +27,7 @@ test "the help opens and closes" {
   tab = open_tab("/")
   tab.click("How it works")
   expect tab.has_text(css("dialog"), "at least 3 commits and 12 different tests")
+  expect tab.has_text(css("dialog"), "two or more commits in a row on one branch")
   tab.click("Close")
   expect tab.count(css("dialog")) == 0
 }

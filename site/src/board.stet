@@ -5,9 +5,8 @@ import ./invent/builds
 import ./rules/choice { Choice, chosen_in, toggled }
 import ./rules/columns { columns_for }
 import ./rules/filter { Filter, Span }
-import ./rules/groups { Groups }
 import ./rules/ledger { Ledger }
-import ./rules/problems { rank }
+import ./rules/problems { Patterns, rank }
 import ./rules/totals { Totals }
 
 pub const first_seed = 2
@@ -16,10 +15,10 @@ const seed_count = 10_000
 pub live seed = router.query("history")?.to_int() else first_seed
 pub live invention = builds.invent(@seed)
 
-// Every failure is classed and every test is grouped here, with no knowledge of the filter.
+// The classes, groups and stretches are all worked out here, with no knowledge of the filter.
 pub live ledger = Ledger(@invention.commits)
-pub live groups = Groups(@ledger)
-pub live test_groups = @groups.by_cost(@ledger.failures)
+pub live patterns = Patterns(@ledger)
+pub live test_groups = @patterns.groups.by_cost(@ledger.failures)
 
 // The dates of a drag that's still going on. They stay out of the address, since it may be
 // abandoned.
@@ -30,7 +29,7 @@ pub live filter = Filter { ..@settled, days: @previewed else @settled.days }
 pub live failures = @filter.failures(@ledger)
 pub live totals = Totals(@failures)
 pub live columns = columns_for(@ledger, @filter)
-pub live problems = rank(@failures, @groups)
+pub live problems = rank(@failures, @patterns)
 pub live chosen = chosen_in(@filter)
 
 pub fn show(next: Filter) { router.step(address.link(@seed, next)) }

@@ -145,7 +145,9 @@ pub fn problems(shown: [Entry], all_groups: [List<Test>]) -> List<List<Entry>> {
 // Names what would have to be fixed for this failure to go away.
 pub fn culprit(entry: Entry, all_groups: [List<Test>]) -> Text {
   if entry.cause == :bad_machine { return entry.machine.name }
-  if entry.stretch is some(ends) { return "{entry.branch.name} from {ends.first} to {ends.last}" }
+  if entry.stretch is some(ends) {
+    return "{entry.branch.name} from {ends.first} to {ends.last}"
+  }
 
   place = all_groups.find_where(group => group.has(entry.test)) else panic("in no group")
   "{entry.cause.name} in group {place}"

@@ -3,32 +3,60 @@ import json { Json }
 import ./cause { Cause }
 import ./filter { Filter, Span }
 import ./groups { Groups }
-import ./ledger { Failure, lost_minutes }
+import ./ledger { Failure, Ledger, lost_minutes }
 import ./project { Machine, Test }
+import ./stretches { Stretch, Stretches, is_in_stretch }
 
 // What someone would have to fix. Tests that are unreliable and were also broken are two problems.
-pub type Suspect = unreliable(leader: Test) | broken(leader: Test) | machine(Machine)
-pub Suspect is Json
+// `isolated` stands for all of a group's real breakages that are in no stretch.
+pub type Suspect =
+  | unreliable(leader: Test)
+  | stretch(Stretch)
+  | isolated(leader: Test)
+  | machine(Machine)
 
-pub fn suspect_of(failure: Failure, groups: Groups) -> Suspect {
+pub Suspect is Json { isolated as "broken" }
+
+// What the whole history shows about which failures belong together.
+pub data Patterns { groups: Groups, stretches: Stretches }
+
+pub fn Patterns.new(ledger: Ledger) -> Patterns {
+  Patterns { groups: Groups(ledger), stretches: Stretches(ledger) }
+}
+
+pub fn suspect_of(failure: Failure, patterns: Patterns) -> Suspect {
   claim result.cause() == failure.cause
   claim match result {
-    :unreliable(leader) => failure.cause == :unreliable and leader == groups.leader(failure.test)
-    :broken(leader) => failure.cause == :breakage and leader == groups.leader(failure.test)
+    :unreliable(leader) =>
+      failure.cause == :unreliable and leader == patterns.groups.leader(failure.test)
+    :stretch(stretch) =>
+      failure.cause == :breakage and patterns.stretches.around(failure) == stretch
+    :isolated(leader) => failure.cause == :breakage
+      and patterns.stretches.around(failure) is none
+      and leader == patterns.groups.leader(failure.test)
     :machine(machine) => failure.cause == :bad_machine and machine == failure.machine
   }
 
   match failure.cause {
-    :unreliable => :unreliable(groups.leader(failure.test))
-    :breakage => :broken(groups.leader(failure.test))
+    :unreliable => :unreliable(patterns.groups.leader(failure.test))
+    :breakage if patterns.stretches.around(failure) is some(stretch) => :stretch(stretch)
+    :breakage => :isolated(patterns.groups.leader(failure.test))
     :bad_machine => :machine(failure.machine)
+  }
+}
+
+// A stretch's problem has every failure in a stretch with the same branch and ends, and no other.
+pub proof fn one_breakage_is_one_problem(ledger: Ledger, stretch: Stretch) {
+  claim every failure in ledger.failures {
+    (suspect_of(failure, Patterns(ledger)) == :stretch(stretch))
+      == is_in_stretch(failure, stretch, ledger.commits)
   }
 }
 
 pub fn Suspect.cause(self) -> Cause {
   match self {
     :unreliable(_) => :unreliable
-    :broken(_) => :breakage
+    :stretch(_) | :isolated(_) => :breakage
     :machine(_) => :bad_machine
   }
 }
@@ -59,9 +87,11 @@ pub fn Problem.days(self) -> Span? {
 // Narrows `filter` to this problem's failures.
 pub fn Problem.singled_out(self, filter: Filter) -> Filter {
   // It hides none of the problem's own failures that were showing, and shows no other class.
-  claim every groups: Groups {
+  claim every patterns: Patterns {
     every failure in @failures {
-      if filter.shows(failure) and suspect_of(failure, groups) == @suspect { result.shows(failure) }
+      if filter.shows(failure) and suspect_of(failure, patterns) == @suspect {
+        result.shows(failure)
+      }
     }
   }
 
@@ -72,15 +102,15 @@ pub fn Problem.singled_out(self, filter: Filter) -> Filter {
   by_cause = Filter { ..filter, causes: [@suspect.cause()] }
   match @suspect {
     :machine(machine) => Filter { ..by_cause, machines: [machine] }
-    :unreliable(_) | :broken(_) => Filter { ..by_cause, tests: @tests() }
+    :unreliable(_) | :stretch(_) | :isolated(_) => Filter { ..by_cause, tests: @tests() }
   }
 }
 
-pub spec fn put_down_to(suspect: Suspect, failures: [Failure], groups: Groups) -> [Failure] {
-  failures.filter(failure => suspect_of(failure, groups) == suspect)
+pub spec fn put_down_to(suspect: Suspect, failures: [Failure], patterns: Patterns) -> [Failure] {
+  failures.filter(failure => suspect_of(failure, patterns) == suspect)
 }
 
-pub fn rank(failures: [Failure], groups: Groups) -> List<Problem> {
+pub fn rank(failures: [Failure], patterns: Patterns) -> List<Problem> {
   claim result.sum(problem => problem.minutes()) == lost_minutes(failures)
   claim every place in 1..result.size { result[place - 1].minutes() >= result[place].minutes() }
   claim every problem in result {
@@ -90,28 +120,29 @@ pub fn rank(failures: [Failure], groups: Groups) -> List<Problem> {
   // Each suspect is listed once, with all of its failures and nobody else's.
   claim result.all_distinct(problem => problem.suspect)
   claim every failure in failures {
-    any problem in result { problem.suspect == suspect_of(failure, groups) }
+    any problem in result { problem.suspect == suspect_of(failure, patterns) }
   }
 
   claim every problem in result {
-    problem.failures.size > 0 and problem.failures == put_down_to(problem.suspect, failures, groups)
+    problem.failures.size > 0
+      and problem.failures == put_down_to(problem.suspect, failures, patterns)
   }
 
   var problems = List<Problem>()
   for done, failure in failures {
     invariant problems.all_distinct(problem => problem.suspect)
     invariant every it in failures[..done] {
-      any problem in problems { problem.suspect == suspect_of(it, groups) }
+      any problem in problems { problem.suspect == suspect_of(it, patterns) }
     }
 
     invariant every problem in problems {
       problem.failures.size > 0
-        and problem.failures == put_down_to(problem.suspect, failures[..done], groups)
+        and problem.failures == put_down_to(problem.suspect, failures[..done], patterns)
     }
 
     invariant problems.sum(problem => problem.minutes()) == lost_minutes(failures[..done])
 
-    suspect = suspect_of(failure, groups)
+    suspect = suspect_of(failure, patterns)
     match problems.find_where(problem => problem.suspect == suspect) {
       some(place) => problems[place].failures.push(failure)
       none => problems.push(Problem { suspect, failures: [failure] })

@@ -1,42 +1,41 @@
 // Works out which reruns would never have happened, if some problems had been fixed beforehand.
 import ./filter { Filter }
-import ./groups { Groups }
 import ./ledger { Failure, Ledger, lost_minutes, minutes_after, of_run }
-import ./problems { Suspect, suspect_of }
+import ./problems { Patterns, Suspect, suspect_of }
 
 part proofs/repairs
 
 // The rerun that followed a run is avoided if that run, or an earlier one, would have passed.
 pub spec fn is_avoided(
   ledger: Ledger,
-  groups: Groups,
+  patterns: Patterns,
   fixed: [Suspect],
   position: Int,
   attempt: Int,
 ) -> Bool {
   any earlier in 0..=attempt {
-    is_all_fixed(of_run(ledger.failures, position, earlier), groups, fixed)
+    is_all_fixed(of_run(ledger.failures, position, earlier), patterns, fixed)
   }
 }
 
-pub spec fn is_all_fixed(failures: [Failure], groups: Groups, fixed: [Suspect]) -> Bool {
-  every failure in failures { fixed.has(suspect_of(failure, groups)) }
+pub spec fn is_all_fixed(failures: [Failure], patterns: Patterns, fixed: [Suspect]) -> Bool {
+  every failure in failures { fixed.has(suspect_of(failure, patterns)) }
 }
 
 // For each commit that the fixes would have turned green, the first run that would have passed.
 pub type Repairs { first_pass: Map<Size, Size> }
 
-pub fn Repairs.new(ledger: Ledger, groups: Groups, fixed: [Suspect]) -> Repairs {
+pub fn Repairs.new(ledger: Ledger, patterns: Patterns, fixed: [Suspect]) -> Repairs {
   claim every failure in ledger.failures {
-    result.spares(failure) == is_avoided(ledger, groups, fixed, failure.commit, failure.attempt)
+    result.spares(failure) == is_avoided(ledger, patterns, fixed, failure.commit, failure.attempt)
   }
 
-  mended = mended_runs(ledger.failures, groups, fixed)
+  mended = mended_runs(ledger.failures, patterns, fixed)
   repairs = from_earliest(mended)
   prove every failure in ledger.failures {
     every earlier in 0..=failure.attempt {
       mended.has((failure.commit, earlier))
-        == is_all_fixed(of_run(ledger.failures, failure.commit, earlier), groups, fixed)
+        == is_all_fixed(of_run(ledger.failures, failure.commit, earlier), patterns, fixed)
     }
   } by {
     earlier_runs_failed(ledger, failure, earlier)
@@ -46,17 +45,17 @@ pub fn Repairs.new(ledger: Ledger, groups: Groups, fixed: [Suspect]) -> Repairs 
 }
 
 // The runs that failed, but would have passed, each by its commit and attempt.
-fn mended_runs(failures: [Failure], groups: Groups, fixed: [Suspect]) -> List<(Size, Size)> {
+fn mended_runs(failures: [Failure], patterns: Patterns, fixed: [Suspect]) -> List<(Size, Size)> {
   claim every run: (Size, Size) {
     own = of_run(failures, run.0, run.1)
-    result.has(run) == (own.size > 0 and is_all_fixed(own, groups, fixed))
+    result.has(run) == (own.size > 0 and is_all_fixed(own, patterns, fixed))
   }
 
   by_run = failures.group_by(failure => (failure.commit, failure.attempt))
 
   var mended = List<(Size, Size)>()
   for run, own in by_run {
-    if own.all(failure => fixed.has(suspect_of(failure, groups))) { mended.push(run) }
+    if own.all(failure => fixed.has(suspect_of(failure, patterns))) { mended.push(run) }
   }
 
   mended
@@ -91,31 +90,31 @@ pub fn Repairs.saved(self, failures: [Failure]) -> Int {
 
 // Over the whole history, the saving is the minutes of the avoided reruns, each taken once, however
 // many of the fixed problems were behind it.
-pub proof fn saved_rerun_counts_once(ledger: Ledger, groups: Groups, fixed: [Suspect]) {
-  claim Repairs(ledger, groups, fixed).saved(ledger.failures)
+pub proof fn saved_rerun_counts_once(ledger: Ledger, patterns: Patterns, fixed: [Suspect]) {
+  claim Repairs(ledger, patterns, fixed).saved(ledger.failures)
     == range_list(0, ledger.commits.size)
-      .sum(position => avoided_minutes(ledger, groups, fixed, position))
+      .sum(position => avoided_minutes(ledger, patterns, fixed, position))
 
-  repairs = Repairs(ledger, groups, fixed)
+  repairs = Repairs(ledger, patterns, fixed)
   spared = ledger.failures.filter(failure => repairs.spares(failure))
   adds_up_by_commit(spared, ledger.commits.size)
   prove every position in 0..ledger.commits.size {
     lost_minutes(spared.filter(it => it.commit == position))
-      == avoided_minutes(ledger, groups, fixed, position)
+      == avoided_minutes(ledger, patterns, fixed, position)
   } by {
-    saves_on_commit(ledger, groups, fixed, repairs, position)
+    saves_on_commit(ledger, patterns, fixed, repairs, position)
   }
 }
 
 pub spec fn avoided_minutes(
   ledger: Ledger,
-  groups: Groups,
+  patterns: Patterns,
   fixed: [Suspect],
   position: Int,
 ) -> Int {
   commit = ledger.commits.get(position) else return 0
   range_list(0, commit.runs.size).sum(attempt => {
-    if is_avoided(ledger, groups, fixed, position, attempt) {
+    if is_avoided(ledger, patterns, fixed, position, attempt) {
       minutes_after(commit, attempt)
     } else {
       0
@@ -126,18 +125,18 @@ pub spec fn avoided_minutes(
 // It follows that the order of the ticks doesn't matter, and nor does a repeated one.
 pub proof fn more_ticks_never_save_less(
   ledger: Ledger,
-  groups: Groups,
+  patterns: Patterns,
   filter: Filter,
   fewer: [Suspect],
   more: [Suspect],
 ) {
   require every suspect in fewer { more.has(suspect) }
-  claim Repairs(ledger, groups, fewer).saved(filter.failures(ledger))
-    <= Repairs(ledger, groups, more).saved(filter.failures(ledger))
+  claim Repairs(ledger, patterns, fewer).saved(filter.failures(ledger))
+    <= Repairs(ledger, patterns, more).saved(filter.failures(ledger))
 
   prove every failure in filter.failures(ledger) {
-    if Repairs(ledger, groups, fewer).spares(failure) {
-      Repairs(ledger, groups, more).spares(failure)
+    if Repairs(ledger, patterns, fewer).spares(failure) {
+      Repairs(ledger, patterns, more).spares(failure)
     }
   }
 }

@@ -3,7 +3,7 @@ import ./samples { Sketch, commit, flipped, from_sketches, run }
 
 fn saved(commits: List<Commit>, fixed: [Suspect]) -> Int {
   ledger = Ledger(commits)
-  Repairs(ledger, Groups(ledger), fixed).saved(ledger.failures)
+  Repairs(ledger, Patterns(ledger), fixed).saved(ledger.failures)
 }
 
 test "a rerun is only saved when everything that failed is fixed" {
@@ -21,8 +21,8 @@ test "a run that would have passed saves every rerun after it, and none before" 
 test "fixing nothing saves nothing, and fixing everything saves it all" (sketches: List<Sketch>) {
   commits = from_sketches(sketches)
   ledger = Ledger(commits)
-  groups = Groups(ledger)
-  everything = ledger.failures.map(failure => suspect_of(failure, groups))
+  patterns = Patterns(ledger)
+  everything = ledger.failures.map(failure => suspect_of(failure, patterns))
   expect saved(commits, []) == 0
   expect saved(commits, everything) == lost_minutes(ledger.failures)
 }

@@ -28,6 +28,13 @@ pub view Help(on.close) {
         "half of the runs in which either did. Failures that a machine caused don't count, and it's "
         "enough if this is true of their unreliable failures alone."
       </dd>
+      <dt>"Stretches"</dt>
+      <dd>
+        "A stretch is two or more commits in a row on one branch, on each of which a test was a real "
+        "breakage. Other branches and idle days don't interrupt it. Stretches with the same branch, "
+        "first commit and last commit are one problem, which says where it broke and where it "
+        "passed again. A group's other real breakages are one problem, marked “Isolated commits”."
+      </dd>
       <dt>"Fixes"</dt>
       <dd>
         "A rerun is only saved if an earlier run would have passed completely. So a fix can save "

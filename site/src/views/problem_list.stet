@@ -80,6 +80,9 @@ view ProblemRow(place: Int, problem: Problem) {
     if @cause != :bad_machine and problem.tests().size > 1 {
       <p class="members">{problem.tests().map(test => Text(test.name)).join(" + ")}</p>
     }
+    if words.origin(problem.suspect, board.ledger.commits) is some(origin) {
+      <p class="origin">{origin}</p>
+    }
     <div class="meter" aria-hidden="true">
       <i class="waiting" style.width="{words.share(@totals.waiting, @worst)}%"></i>
       <i style.width="{words.share(@totals.rerunning, @worst)}%"></i>

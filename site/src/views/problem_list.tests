@@ -72,8 +72,10 @@ fn row(tab: BrowserTab, number: Int) -> List<Text> {
   tab.texts(css(".problem:nth-child({number}) :is(.title, strong, .reach, .origin)"))
 }
 
+// The number of the real breakage with this title, which an unreliable test may have too.
 fn number_of(tab: BrowserTab, title: Str) -> Int {
-  1 + (tab.texts(css(".problem .title")).find(title) else panic("no problem has that title"))
+  place = tab.texts(css(".problem.cause-breakage .title")).find(title) else panic("not listed")
+  model.number_in(tab.texts(css(".problem.cause-breakage .rank"))[place])
 }
 
 test "two bugs that overlap on one branch are two problems, each with its own Fix" {
@@ -134,4 +136,11 @@ test "ticking a stretch leaves its test's isolated commits unticked, even after 
     tab.reload()
     tab.click(css(".more"))
   }
+}
+
+test "clicking a stretch chooses its class and its tests, but not its branch or dates" {
+  tab = open_tab("/?history=2")
+  tab.click("auth/reset_password on main")
+  expect tab.address() == "/?history=2&days=0-111&only=breakage.reset_password"
+  expect tab.texts(css(".problem .title")) == ["auth/reset_password on main", "auth/reset_password"]
 }

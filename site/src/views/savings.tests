@@ -1,4 +1,4 @@
-import test_tabs { css, open_tab }
+import test_tabs { css, open_blank_tab, open_tab }
 import ../model
 import ../rules/history { Commit }
 
@@ -95,4 +95,22 @@ test "ticks still work when the browser can't save them" {
   tab.set_storage_full(true)
   for place in [1, 2] { tab.click("Fix problem {place}") }
   expect tab.has_text(css(".savings"), "Fixing 2 problems ")
+}
+
+test "a tick that was saved on a whole group's breakages is dropped, and the others stay" {
+  tab = open_blank_tab()
+  suspects = [`{"unreliable":"autocomplete"}`, `{"broken":"date_picker"}`, `{"machine":"birch"}`]
+  ticks = suspects.map(suspect => "\{\"seed\":2,\"suspect\":{suspect}\}")
+  tab.store(:local, "build-health-ticks", "[{ticks.join(",")}]")
+  tab.visit("/")
+  tab.click(css(".more"))
+  expect tab.has_text(css(".savings"), "Fixing 2 problems ")
+  expect tab.texts(css(".problem:has(:checked) .title")) == ["3 search tests", "Machine birch"]
+
+  for number in [13, 18] { tab.click("Fix problem {number}") }
+  tab.reload()
+  tab.click(css(".more"))
+  expect tab.has_text(css(".savings"), "Fixing 4 problems ")
+  expect tab.texts(css(".problem:has(:checked) .title"))
+    == ["3 search tests", "Machine birch", "ui/date_picker on release", "ui/date_picker"]
 }

@@ -4,7 +4,8 @@ import time
 import ../rules/columns { Column }
 import ../rules/filter { Span }
 import ../rules/history { Commit, Day }
-import ../rules/problems { Problem }
+import ../rules/problems { Problem, Suspect }
+import ../rules/project { Test }
 
 const first_monday = time.Date { year: 2026, month: 8, day: 31 }
 
@@ -24,13 +25,31 @@ pub fn column(shown: Column, commits: [Commit]) -> Text {
 }
 
 pub fn title(problem: Problem) -> Text {
-  if problem.suspect is :machine(machine) { return "Machine {machine.name}" }
+  match problem.suspect {
+    :machine(machine) => "Machine {machine.name}"
+    :stretch(stretch) => "{name_for(problem.tests())} on {stretch.branch.label}"
+    :unreliable(_) | :isolated(_) => name_for(problem.tests())
+  }
+}
 
-  tests = problem.tests()
+fn name_for(tests: [Test]) -> Text {
   if tests is [only] { return only.label() }
 
   areas = tests.group_by(test => Text(test.area)).keys()
   "{tests.size} {locale.list(areas)} tests"
+}
+
+// Which commits a real breakage was on. Other problems have nothing to do with the commits.
+pub fn origin(suspect: Suspect, commits: [Commit]) -> Text? {
+  match suspect {
+    :stretch(stretch) => {
+      broke = "Broke at {commits[stretch.first].hash}"
+      next = stretch.next_commit(commits) else return "{broke}, still broken"
+      "{broke}, passed again at {commits[next].hash}"
+    }
+    :isolated(_) => "Isolated commits"
+    :unreliable(_) | :machine(_) => none
+  }
 }
 
 pub fn minutes(count: Int) -> Text { "{count.with_commas()} min" }

@@ -3,25 +3,25 @@ part of repairs
 
 proof fn saves_on_commit(
   ledger: Ledger,
-  groups: Groups,
+  patterns: Patterns,
   fixed: [Suspect],
   repairs: Repairs,
   position: Int,
 ) {
   require 0 <= position < ledger.commits.size
   require every it in ledger.failures {
-    repairs.spares(it) == is_avoided(ledger, groups, fixed, it.commit, it.attempt)
+    repairs.spares(it) == is_avoided(ledger, patterns, fixed, it.commit, it.attempt)
   }
 
   spec spared = ledger.failures.filter(failure => repairs.spares(failure))
   claim lost_minutes(spared.filter(it => it.commit == position))
-    == avoided_minutes(ledger, groups, fixed, position)
+    == avoided_minutes(ledger, patterns, fixed, position)
 
   commit = ledger.commits[position]
   adds_up_by_run(spared, position, commit.runs.size)
   prove every attempt in 0..commit.runs.size {
     lost_minutes(of_run(spared, position, attempt))
-      == if is_avoided(ledger, groups, fixed, position, attempt) {
+      == if is_avoided(ledger, patterns, fixed, position, attempt) {
         minutes_after(commit, attempt)
       } else {
         0
@@ -32,7 +32,7 @@ proof fn saves_on_commit(
       repairs,
       position,
       attempt,
-      is_avoided(ledger, groups, fixed, position, attempt),
+      is_avoided(ledger, patterns, fixed, position, attempt),
     )
   }
 }
