@@ -144,3 +144,18 @@ test "clicking a stretch chooses its class and its tests, but not its branch or 
   expect tab.address() == "/?history=2&days=0-111&only=breakage.reset_password"
   expect tab.texts(css(".problem .title")) == ["auth/reset_password on main", "auth/reset_password"]
 }
+
+test "with one test chosen, a problem still names all that its Fix covers" {
+  tab = open_tab("/?history=2&only=facets")
+  expect row(tab, 1)[..2] == ["3 search tests", "1,349 min"]
+  expect row(tab, 1)[2].starts_with("190 commits, ")
+  expect tab.texts(css(".problem:first-child .members"))
+    == ["autocomplete (hidden) + facets + reindex (hidden)"]
+
+  tab.click("Fix problem 1")
+  expect tab.texts(css(".savings strong")) == ["1,226 min"]
+
+  // A click only narrows the board, so it doesn't bring the hidden tests back.
+  tab.click(css(".problem:first-child .title"))
+  expect tab.address() == "/?history=2&days=0-111&only=unreliable.facets"
+}
