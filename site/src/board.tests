@@ -51,7 +51,9 @@ fn compare(tab: BrowserTab, expected: Expected) {
   expect tab.texts(css(".total strong")) == [model.cost_text(shown)]
   expect model.number_in(tab.texts(css(".count"))[0]) == shown.size
   compare_groups(tab, expected)
-  compare_problems(tab, expected.problems())
+  ranked = expected.problems()
+  compare_problems(tab, ranked)
+  compare_names(tab, expected, ranked)
   if not shown.is_empty() { compare_savings(tab, expected) }
 }
 
@@ -71,13 +73,26 @@ fn compare_problems(tab: BrowserTab, ranked: [List<Entry>]) {
   expect tab.texts(css(".problem .kind")) == ranked.map(own => Text(own[0].cause.label))
   expect tab.texts(css(".problem .origin"))
     == ranked.filter(own => own[0].cause == :breakage).map(own => model.origin(own[0]))
+}
 
-  members = ranked.filter(own => own[0].cause != :bad_machine).map(own => {
-    Test.all.filter(test => own.any(it => it.test == test)).map(test => Text(test.name))
-  })
+// A problem is named for all the failures that its Fix covers, and marks the tests that are hidden.
+fn compare_names(tab: BrowserTab, expected: Expected, ranked: [List<Entry>]) {
+  covered = expected.entries.group_by(it => model.culprit(it, expected.groups))
+  var titles = List<Text>(), lines = List<List<Text>>()
+  for own in ranked {
+    whole = covered[model.culprit(own[0], expected.groups)]
+    names = model.tests_in(whole).map(test => {
+      if own.any(it => it.test == test) { Text(test.name) } else { "{test.name} (hidden)" }
+    })
 
-  expect tab.texts(css(".problem .members"))
-    == members.filter(names => names.size > 1).map(names => names.join(" + "))
+    titles.push(model.title(whole))
+    if own[0].cause != :bad_machine and names.size > 1 { lines.push(names) }
+  }
+
+  expect tab.texts(css(".problem .title")) == titles
+  expect tab.texts(css(".problem .members")) == lines.map(names => names.join(" + "))
+  expect tab.texts(css(".problem .dimmed"))
+    == lines.flatten().filter(it => it.ends_with("(hidden)"))
 }
 
 fn compare_savings(tab: BrowserTab, expected: Expected) {
@@ -209,7 +224,7 @@ test "a new history stays through every kind of step" {
   ])
 }
 
-test "no filter changes a history's groups, classes or minutes" {
+test "no filter changes a history's groups, classes, minutes or titles" {
   set_time_limit(120s)
   whole = Expected(each(first_seed, 11))
   tab = open_tab("/?history={whole.seed}")

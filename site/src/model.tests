@@ -153,6 +153,25 @@ pub fn culprit(entry: Entry, all_groups: [List<Test>]) -> Text {
   "{entry.cause.name} in group {place}"
 }
 
+pub fn tests_in(some_entries: [Entry]) -> List<Test> {
+  Test.all.filter(test => some_entries.any(it => it.test == test))
+}
+
+// `whole` has all of one problem's entries, whatever is hidden.
+pub fn title(whole: [Entry]) -> Text {
+  if whole[0].cause == :bad_machine { return "Machine {whole[0].machine.name}" }
+
+  tests = tests_in(whole)
+  areas = listed(Set.of(tests.map(test => Text(test.area))).keys())
+  name = if tests.size == 1 { tests[0].label() } else { "{tests.size} {areas} tests" }
+  if whole[0].stretch is none { name } else { "{name} on {whole[0].branch.label}" }
+}
+
+fn listed(names: [Text]) -> Text {
+  last = names.size - 1
+  if last < 2 { names.join(" and ") } else { "{names[..last].join(", ")}, and {names[last]}" }
+}
+
 // What the row for a real breakage says about its commits.
 pub fn origin(entry: Entry) -> Text {
   ends = entry.stretch else return "Isolated commits"
