@@ -7,6 +7,7 @@ import ./rules/columns { columns_for }
 import ./rules/filter { Filter, Span }
 import ./rules/ledger { Ledger }
 import ./rules/problems { Patterns, rank }
+import ./rules/roster { Roster }
 import ./rules/totals { Totals }
 
 pub const first_seed = 2
@@ -15,9 +16,10 @@ const seed_count = 10_000
 pub live seed = router.query("history")?.to_int() else first_seed
 pub live invention = builds.invent(@seed)
 
-// The classes, groups and stretches are all worked out here, with no knowledge of the filter.
+// Classes, groups, stretches and names are all worked out here, with no knowledge of the filter.
 pub live ledger = Ledger(@invention.commits)
 pub live patterns = Patterns(@ledger)
+pub live roster = Roster(@ledger, @patterns)
 pub live test_groups = @patterns.groups.by_cost(@ledger.failures)
 
 // The dates of a drag that's still going on. They stay out of the address, since it may be

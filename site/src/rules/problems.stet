@@ -65,9 +65,8 @@ pub data Problem { suspect: Suspect, failures: List<Failure> }
 
 pub fn Problem.minutes(self) -> Int { lost_minutes(@failures) }
 
-// These come from the failures and not from the group, so that a test is never called unreliable
-// just for the company that it keeps.
-pub fn Problem.tests(self) -> List<Test> {
+// The tests that have a failure showing. The roster has the hidden ones too.
+pub fn Problem.shown_tests(self) -> List<Test> {
   claim every test in result {
     any failure in @failures { failure.test == test }
   }
@@ -84,7 +83,8 @@ pub fn Problem.days(self) -> Span? {
   Span.between(try days.min(), try days.max())
 }
 
-// Narrows `filter` to this problem's failures.
+// Narrows `filter` to this problem's class, and to its machine or tests. So any other real
+// breakages of those tests still show.
 pub fn Problem.singled_out(self, filter: Filter) -> Filter {
   // It hides none of the problem's own failures that were showing, and shows no other class.
   claim every patterns: Patterns {
@@ -102,7 +102,7 @@ pub fn Problem.singled_out(self, filter: Filter) -> Filter {
   by_cause = Filter { ..filter, causes: [@suspect.cause()] }
   match @suspect {
     :machine(machine) => Filter { ..by_cause, machines: [machine] }
-    :unreliable(_) | :stretch(_) | :isolated(_) => Filter { ..by_cause, tests: @tests() }
+    :unreliable(_) | :stretch(_) | :isolated(_) => Filter { ..by_cause, tests: @shown_tests() }
   }
 }
 

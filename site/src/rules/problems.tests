@@ -8,7 +8,7 @@ fn problems_in(commits: List<Commit>) -> List<Problem> {
 }
 
 fn ranking(commits: List<Commit>) -> List<(Cause, List<Test>, Int)> {
-  problems_in(commits).map(it => (it.suspect.cause(), it.tests(), it.minutes()))
+  problems_in(commits).map(it => (it.suspect.cause(), it.shown_tests(), it.minutes()))
 }
 
 test "a group is one problem, and outranks a test that costs more than any of its members" {

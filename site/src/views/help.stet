@@ -38,7 +38,8 @@ pub view Help(on.close) {
       <dt>"Fixes"</dt>
       <dd>
         "A rerun is only saved if an earlier run would have passed completely. So a fix can save "
-        "more or less than its problem's share."
+        "more or less than its problem's share. It covers every test that its problem names, even one "
+        "that's marked “(hidden)” because the filters hide its failures."
       </dd>
       <dt>"The grid"</dt>
       <dd>

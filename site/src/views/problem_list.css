@@ -17,6 +17,7 @@ ol { max-height: 860px; margin: 0 -16px; padding: 0 16px; overflow: auto; list-s
 .facts { display: flex; align-items: center; gap: 0 8px; }
 .kind { display: inline-flex; align-items: center; gap: 4px; color: var(--cause-text); font-weight: 600; }
 .members { font: 11px / 1.5 var(--mono); }
+.dimmed { color: var(--muted-foreground); }
 .origin { color: var(--muted-foreground); font-size: 12px; }
 .show-evidence, .fix { font-size: 12px; }
 .fix { display: flex; align-items: center; gap: 5px; margin: 0; color: var(--foreground); }

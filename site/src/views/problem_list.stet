@@ -59,13 +59,14 @@ view CostliestCommit() {
 view ProblemRow(place: Int, problem: Problem) {
   live totals = Totals(problem.failures)
   live cause = problem.suspect.cause()
+  live title = words.title(problem.suspect, board.roster)
   live worst = board.problems.first()?.minutes() else 0
 
   <li class="problem cause-{@cause.name}">
     <span class="rank">"{place + 1}"</span>
     <div class="heading">
       <button class="plain title" on.click={board.show(problem.singled_out(board.filter))}>
-        {words.title(problem)}
+        {@title}
       </button>
       <strong>{words.minutes(@totals.minutes)}</strong>
     </div>
@@ -77,9 +78,7 @@ view ProblemRow(place: Int, problem: Problem) {
         </span>
       }
     </p>
-    if @cause != :bad_machine and problem.tests().size > 1 {
-      <p class="members">{problem.tests().map(test => Text(test.name)).join(" + ")}</p>
-    }
+    if @cause != :bad_machine { <Members problem={problem}/> }
     if words.origin(problem.suspect, board.ledger.commits) is some(origin) {
       <p class="origin">{origin}</p>
     }
@@ -94,7 +93,7 @@ view ProblemRow(place: Int, problem: Problem) {
       <button
         class="link show-evidence"
         aria-label="Evidence for problem {place + 1}"
-        on.click={show_evidence(words.title(problem), problem.failures)}
+        on.click={show_evidence(@title, problem.failures)}
       >
         "Evidence"
       </button>
@@ -109,4 +108,23 @@ view ProblemRow(place: Int, problem: Problem) {
       </label>
     </div>
   </li>
+}
+
+// The problem's tests, unless there's only the one that its title names.
+view Members(problem: Problem) {
+  live tests = board.roster.tests(problem.suspect)
+  live shown = problem.shown_tests()
+
+  if @tests.size > 1 {
+    <p class="members">
+      for place, test in @tests key test {
+        if place > 0 { " + " }
+        if @shown.has(test) {
+          {test.name}
+        } else {
+          <span class="dimmed">"{test.name} (hidden)"</span>
+        }
+      }
+    </p>
+  }
 }

@@ -4,8 +4,9 @@ import time
 import ../rules/columns { Column }
 import ../rules/filter { Span }
 import ../rules/history { Commit, Day }
-import ../rules/problems { Problem, Suspect }
+import ../rules/problems { Suspect }
 import ../rules/project { Test }
+import ../rules/roster { Roster }
 
 const first_monday = time.Date { year: 2026, month: 8, day: 31 }
 
@@ -24,11 +25,11 @@ pub fn column(shown: Column, commits: [Commit]) -> Text {
   "{date(run.day)}, run {run.attempt + 1} of commit {commits[run.commit].hash}"
 }
 
-pub fn title(problem: Problem) -> Text {
-  match problem.suspect {
+pub fn title(suspect: Suspect, roster: Roster) -> Text {
+  match suspect {
     :machine(machine) => "Machine {machine.name}"
-    :stretch(stretch) => "{name_for(problem.tests())} on {stretch.branch.label}"
-    :unreliable(_) | :isolated(_) => name_for(problem.tests())
+    :stretch(stretch) => "{name_for(roster.tests(suspect))} on {stretch.branch.label}"
+    :unreliable(_) | :isolated(_) => name_for(roster.tests(suspect))
   }
 }
 
