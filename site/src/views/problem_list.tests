@@ -159,3 +159,18 @@ test "with one test chosen, a problem still names all that its Fix covers" {
   tab.click(css(".problem:first-child .title"))
   expect tab.address() == "/?history=2&days=0-111&only=unreliable.facets"
 }
+
+test "every title and its minutes fit in their row, on a phone and a laptop" {
+  set_time_limit(120s)
+  tab = open_tab("/?history={each(11, 157)}")
+  tab.click(css(".more"))
+  for width in [360, 1400] {
+    tab.resize(width, 900)
+    titles = tab.bounding_boxes(css(".problem .title"))
+    figures = tab.bounding_boxes(css(".problem strong"))
+    for place, box in tab.bounding_boxes(css(".problem")) {
+      expect titles[place].x + titles[place].width <= figures[place].x
+      expect figures[place].x + figures[place].width <= box.x + box.width
+    }
+  }
+}
