@@ -9,8 +9,9 @@ ol { max-height: 860px; margin: 0 -16px; padding: 0 16px; overflow: auto; list-s
 .problem + .problem { border-top: 1px solid var(--border); }
 .rank { position: absolute; top: 9px; color: var(--muted-foreground); font-weight: 650; }
 .heading, .foot { display: flex; align-items: center; justify-content: space-between; gap: 0 12px; }
+.heading { align-items: baseline; }
 .heading strong { white-space: nowrap; }
-.title { min-height: 0; padding: 0; font-weight: 650; text-align: start; }
+.title { flex: 0 1 auto; min-height: 0; padding: 0; font-weight: 650; text-align: start; white-space: normal; }
 .title:hover { color: var(--primary-text); text-decoration: underline; }
 
 .facts, .foot { flex-wrap: wrap; color: var(--muted-foreground); font-size: 12px; }
