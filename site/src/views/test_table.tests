@@ -24,3 +24,11 @@ test "a test on a later page can be chosen, and is then the only row" {
   tab.click("Filter by {name}")
   expect tab.texts(css(".test-table tbody button")) == [name]
 }
+
+test "choosing a branch returns to the first page" {
+  tab = open_tab("/?history=2")
+  tab.click("Next page")
+  tab.click(css("[aria-label='main runs'] .name"))
+  expect tab.texts(css(".test-table tbody button"))[0] == "ui/date_picker"
+  expect tab.is_disabled("Previous page")
+}
