@@ -56,6 +56,12 @@ pub view TestTable() {
     on.query: @query = value,
   )
 
+  task return_to_first_page {
+    restart on board.seed, board.filter
+
+    @query.page = 1
+  }
+
   <section class="panel test-table" aria-label="Test by test">
     <h2>"Test by test"</h2>
     <data_table.Table

@@ -42,9 +42,9 @@ fn make_change(tab: BrowserTab, change: Change) {
     :cause => tab.click(css(".tile.cause-bad_machine"))
     :dates => tab.type("Last day", "100")
     :drag => {
-      tab.point_at(css(".chart .brush"), 20.0, 10.0)
+      tab.point_at(css(".timeline .brush"), 20.0, 10.0)
       tab.pointer_down()
-      tab.point_at(css(".chart .brush"), 400.0, 10.0)
+      tab.point_at(css(".timeline .brush"), 400.0, 10.0)
     }
     :clear => tab.click("Clear filters")
     :history => tab.click("New history")
