@@ -40,3 +40,10 @@ test "filters that leave no runs say so, and can be cleared" {
   tab.click("Clear filters")
   expect tab.count(css(".bar")) == 112
 }
+
+test "a name can be typed with spaces between its words" {
+  (words, label) = each(("date picker", "ui/date_picker"), ("feat new search", "feat/new-search"))
+  tab = open_tab("/")
+  tab.type("Filters", words)
+  expect tab.texts(css("[role=option]")) == [label]
+}
