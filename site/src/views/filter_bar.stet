@@ -9,8 +9,9 @@ import ../rules/filter { Filter }
 
 pub view FilterBar() {
   var search = ""
-  live typed = Text(unicode.trim(@search))
-  live matches = all_choices().filter(choice => text_search.contains(choice.label(), @typed))
+  live typed = spaced(unicode.trim(@search))
+  live matches =
+    all_choices().filter(choice => text_search.contains(spaced(choice.label()), @typed))
   live runs = board.columns.sum(column => Int(column.runs.size))
 
   <div class="filter-bar">
@@ -38,6 +39,9 @@ pub view FilterBar() {
     </button>
   </div>
 }
+
+// A space, an underscore, a hyphen and a slash all match each other.
+fn spaced(name: Str) -> Text { name.replace("_", " ").replace("-", " ").replace("/", " ") }
 
 fn option_for(choice: Choice) -> Option { Option { value: choice.id(), label: choice.label() } }
 
