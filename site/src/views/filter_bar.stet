@@ -9,9 +9,7 @@ import ../rules/filter { Filter }
 
 pub view FilterBar() {
   var search = ""
-  live typed = spaced(unicode.trim(@search))
-  live matches =
-    all_choices().filter(choice => text_search.contains(spaced(choice.label()), @typed))
+  live matches = choices_matching(@search)
   live runs = board.columns.sum(column => Int(column.runs.size))
 
   <div class="filter-bar">
@@ -38,6 +36,11 @@ pub view FilterBar() {
       "Clear filters"
     </button>
   </div>
+}
+
+fn choices_matching(search: Str) -> List<Choice> {
+  typed = spaced(unicode.trim(search))
+  all_choices().filter(choice => text_search.contains(spaced(choice.label()), typed))
 }
 
 // A space, an underscore, a hyphen and a slash all match each other.

@@ -49,19 +49,13 @@ test "a name can be typed with spaces between its words" {
 }
 
 test "every name is found, whichever separator is typed between its words" {
-  set_time_limit(120s)
   separator = each(" ", "_", "-", "/")
-  tab = open_tab("/")
   for choice in all_choices() {
     var typed = choice.label()
     for own in [" ", "_", "-", "/"] { typed = typed.replace(own, separator) }
-    tab.type("Filters", typed)
-    expect tab.texts(css("[role=option]")) == [choice.label()]
+    expect choices_matching(typed) == [choice]
   }
 
   // A separator doesn't stand for a letter, or for nothing.
-  for typed in ["co{separator}et", "com{separator}et"] {
-    tab.type("Filters", typed)
-    expect tab.count(role(:option, "comet")) == 0
-  }
+  for typed in ["co{separator}et", "com{separator}et"] { expect choices_matching(typed).is_empty() }
 }
