@@ -165,3 +165,12 @@ test "the window covers just the chosen days" {
   frame = tab.bounding_box(css(".window"))
   expect (frame.x - days[10].x).abs() < 1.0 and (frame.x + frame.width - days[31].x).abs() < 1.0
 }
+
+// What a screen reader gives as the two sliders' values.
+fn spoken_days(tab: BrowserTab) -> List<Text?> {
+  ["First day", "Last day"].map(thumb => tab.attribute(thumb, "aria-valuetext"))
+}
+
+test "a screen reader says the sliders' dates" {
+  expect spoken_days(open_tab("/?history=2&days=23-24")) == ["Sep 23", "Sep 24"]
+}
