@@ -17,10 +17,16 @@ fn start_drag(tab: BrowserTab, brush: Str, from: Int, to: Int, count: Int = 112)
   point_at_column(tab, brush, to, count)
 }
 
+// What a screen reader gives as the two sliders' values.
+fn spoken_days(tab: BrowserTab) -> List<Text?> {
+  ["First day", "Last day"].map(thumb => tab.attribute(thumb, "aria-valuetext"))
+}
+
 fn shows_days(tab: BrowserTab, first: Int, last: Int) -> Bool {
   dates = if first == last { model.date(first) } else { "{model.date(first)} – {model.date(last)}" }
   lost = model.cost_text(model.entries().filter(it => first <= it.day <= last))
   tab.texts(css(".total strong, .timeline h2")) == [lost, dates]
+    and spoken_days(tab) == [model.date(first), model.date(last)]
 }
 
 test "the board follows a drag in either direction, and Back undoes all of it" {
@@ -164,11 +170,6 @@ test "the window covers just the chosen days" {
   days = tab.bounding_boxes(css(".days i"))
   frame = tab.bounding_box(css(".window"))
   expect (frame.x - days[10].x).abs() < 1.0 and (frame.x + frame.width - days[31].x).abs() < 1.0
-}
-
-// What a screen reader gives as the two sliders' values.
-fn spoken_days(tab: BrowserTab) -> List<Text?> {
-  ["First day", "Last day"].map(thumb => tab.attribute(thumb, "aria-valuetext"))
 }
 
 test "a screen reader says the sliders' dates" {
