@@ -1,4 +1,5 @@
 // A small chart of the whole history, on which the board's dates are chosen.
+import browser
 import widgets/range_slider { Range, Slider }
 import ../board
 import ../rules/filter { Filter, Span, all_days }
@@ -53,11 +54,21 @@ pub view Timeline() {
 // The same choice of dates, for the keyboard and for nudging one end.
 view DaySlider() {
   var range = range_of(board.filter.days)
+  var thumbs = List<HTMLInputElement>()
 
   task follow_board {
     restart on board.filter.days
 
     @range = range_of(board.filter.days)
+  }
+
+  // The widget has no setting for what a screen reader says, which would be a day's number.
+  task speak_dates {
+    restart on @range, @thumbs
+
+    for place, thumb in @thumbs {
+      thumb.set_attribute("aria-valuetext", words.date([@range.low, @range.high][place]))
+    }
   }
 
   <Slider
@@ -67,6 +78,7 @@ view DaySlider() {
     high_label="Last day"
     max={day_count - 1}
     value={edit @range}
+    on.mount={@thumbs = element.query_selector_all("input")}
     on.input={board.slide_days(Span { first: @range.low, last: @range.high })}
   />
 }
