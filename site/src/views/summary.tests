@@ -34,3 +34,8 @@ test "each cause shows its minutes, and a click shows only those until it's clic
     expect tab.texts(css(".total strong")) == [model.cost_text(entries)]
   }
 }
+
+test "three shares that would each round up still add up to 100" {
+  expect open_tab("/?history=2&days=23-24").texts(css("button.tile .figure > *"))
+    == ["133 min", "13%", "676 min", "66%", "222 min", "21%"]
+}
