@@ -50,11 +50,18 @@ fn compare(tab: BrowserTab, expected: Expected) {
   expect tab.has_text(css(".masthead"), "Invented history #{expected.seed}:")
   expect tab.texts(css(".total strong")) == [model.cost_text(shown)]
   expect model.number_in(tab.texts(css(".count"))[0]) == shown.size
+  compare_percents(tab, expected)
   compare_groups(tab, expected)
   ranked = expected.problems()
   compare_problems(tab, ranked)
   compare_names(tab, expected, ranked)
   if not shown.is_empty() { compare_savings(tab, expected) }
+}
+
+fn compare_percents(tab: BrowserTab, expected: Expected) {
+  only = expected.only.filter(name => Cause.from_name(name) is none)
+  percents = model.percents(Expected { ..expected, only }.shown(expected.entries))
+  expect tab.texts(css("button.tile .figure span")) == percents.map(points => "{points}%")
 }
 
 fn compare_groups(tab: BrowserTab, expected: Expected) {

@@ -57,6 +57,19 @@ pub fn cost(some_entries: [Entry]) -> Int { some_entries.sum(it => it.waiting + 
 
 pub fn cost_text(some_entries: [Entry]) -> Text { "{cost(some_entries).with_commas()} min" }
 
+// Each cause's percentage. The points are handed out one at a time, to the first that's owed most.
+pub fn percents(some_entries: [Entry]) -> List<Int> {
+  whole = cost(some_entries)
+  parts = Cause.all.map(cause => cost(some_entries.filter(it => it.cause == cause)))
+  var points: List<Int> = [0, 0, 0]
+  while whole > 0 and points.sum() < 100 {
+    neediest = [0, 1, 2].sorted_by(place => points[place] * whole - 100 * parts[place])[0]
+    points[neediest] += 1
+  }
+
+  points
+}
+
 fn cause_of(all: [Commit], commit: Commit, machine: Machine, test: Test) -> Cause {
   passes = commit.runs.filter(run => not run.failed.has(test))
   if passes.is_empty() { return :breakage }

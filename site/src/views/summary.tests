@@ -23,7 +23,7 @@ test "each cause shows its minutes, and a click shows only those until it's clic
   figures = tab.texts(css("button.tile strong"))
   for cause in Cause.all {
     own = entries.filter(it => it.cause == cause)
-    percent = (model.cost(own) * 200 / model.cost(entries) + 1) / 2
+    percent = model.percents(entries)[Int(cause)]
     card = ".tile.cause-{cause.name}"
     expect tab.texts(css("{card} .figure > *")) == [model.cost_text(own), "{percent}%"]
 
