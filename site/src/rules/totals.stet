@@ -14,6 +14,7 @@ pub type Totals {
 }
   claim @unreliable + @breakage + @bad_machine == @minutes
   claim @waiting + @rerunning == @minutes
+  claim @unreliable >= 0 and @breakage >= 0 and @bad_machine >= 0
 
 pub fn Totals.new(failures: [Failure]) -> Totals {
   claim result.minutes == lost_minutes(failures)
@@ -46,6 +47,29 @@ pub fn Totals.lost_to(self, cause: Cause) -> Int {
     :unreliable => @unreliable
     :breakage => @breakage
     :bad_machine => @bad_machine
+  }
+}
+
+type Points = Decimal(0)
+
+// Each cause's percentage is rounded down, and the spare points go to the largest remainders, the
+// earlier cause first on a tie.
+pub fn Totals.percent(self, cause: Cause) -> Int {
+  claim if @minutes == 0 { result == 0 }
+  claim if @minutes > 0 {
+    (result - 1) * @minutes < 100 * @lost_to(cause) < (result + 1) * @minutes
+  }
+
+  if @minutes == 0 { return 0 }
+
+  shares = Points.units(100).split_by_weights([@unreliable, @breakage, @bad_machine])
+    else panic("no cause has negative minutes")
+  shares[Int(cause)].units
+}
+
+pub proof fn percentages_add_up(totals: Totals) {
+  claim if totals.minutes > 0 {
+    totals.percent(:unreliable) + totals.percent(:breakage) + totals.percent(:bad_machine) == 100
   }
 }
 

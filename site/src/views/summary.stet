@@ -44,7 +44,7 @@ view CauseCard(cause: Cause) {
     <span class="name"><CauseIcon cause={cause}/>{cause.plural}</span>
     <span class="figure">
       <strong>{words.minutes(@lost)}</strong>
-      <span>{words.percent(@lost, @any_cause.minutes)}</span>
+      <span>"{@any_cause.percent(cause)}%"</span>
     </span>
     <small>{meaning(cause)}</small>
     <span class="level" style.width="{words.share(@lost, @any_cause.minutes)}%"></span>
