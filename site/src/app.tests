@@ -1,4 +1,4 @@
-import test_tabs { css, open_tab }
+import test_tabs { BrowserTab, css, open_tab }
 import ./model
 
 with test_tabs
@@ -48,4 +48,16 @@ test "the page fits a phone, a tablet and a laptop" {
 test "random clicking never breaks the page" {
   set_time_limit(120s)
   open_tab(each("/", "/?history=7&days=20-21")).run_random_steps(40)
+}
+
+// The body has the gray background.
+fn fills_window(tab: BrowserTab, width: Int, height: Int) -> Bool {
+  tab.resize(width, height)
+  body = tab.bounding_box(css("body"))
+  body.y == 0.0 and body.height >= F64(height)
+}
+
+test "the background fills a tall window when no runs match" {
+  tab = open_tab("/?days=5-5&only=release.atlas")
+  expect tab.has_text(css(".builds"), "No runs match") and fills_window(tab, 1400, 1400)
 }
