@@ -61,3 +61,11 @@ test "the background fills a tall window when no runs match" {
   tab = open_tab("/?days=5-5&only=release.atlas")
   expect tab.has_text(css(".builds"), "No runs match") and fills_window(tab, 1400, 1400)
 }
+
+test "the background fills any window, however much the board has to show" {
+  set_time_limit(120s)
+  tab = open_tab(each("/", "/?only=labels", "/?days=5-5&only=release.atlas"))
+  for (width, height) in [(360, 800), (800, 2000), (2160, 3840)] {
+    expect fills_window(tab, width, height)
+  }
+}
