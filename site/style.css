@@ -10,7 +10,7 @@
 
 /* A row that gets the focus shouldn't be hidden under the chart. */
 html { scroll-padding-top: 180px; }
-body { background: light-dark(#f3f5f7, #0d1114); }
+body { min-height: 100dvh; background: light-dark(#f3f5f7, #0d1114); }
 
 /* Whatever is drawn in a cause's color takes it from one of these classes. */
 .cause-unreliable { --cause: light-dark(#eda112, #f5b53d); --cause-text: light-dark(#8f5a00, #f5b53d); }
