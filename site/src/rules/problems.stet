@@ -21,6 +21,14 @@ pub Suspect is Json { isolated as "broken" }
 pub data Patterns { groups: Groups, stretches: Stretches }
 
 pub fn Patterns.new(ledger: Ledger) -> Patterns {
+  // A stretch's problem has every failure in a stretch with the same branch and ends, and no other.
+  claim every failure in ledger.failures {
+    every stretch: Stretch {
+      (suspect_of(failure, result) == :stretch(stretch))
+        == is_in_stretch(failure, stretch, ledger.commits)
+    }
+  }
+
   Patterns { groups: Groups(ledger), stretches: Stretches(ledger) }
 }
 
@@ -42,14 +50,6 @@ pub fn suspect_of(failure: Failure, patterns: Patterns) -> Suspect {
     :breakage if patterns.stretches.around(failure) is some(stretch) => :stretch(stretch)
     :breakage => :isolated(patterns.groups.leader(failure.test))
     :bad_machine => :machine(failure.machine)
-  }
-}
-
-// A stretch's problem has every failure in a stretch with the same branch and ends, and no other.
-pub proof fn one_breakage_is_one_problem(ledger: Ledger, stretch: Stretch) {
-  claim every failure in ledger.failures {
-    (suspect_of(failure, Patterns(ledger)) == :stretch(stretch))
-      == is_in_stretch(failure, stretch, ledger.commits)
   }
 }
 
