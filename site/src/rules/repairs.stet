@@ -38,6 +38,7 @@ pub fn Repairs.new(ledger: Ledger, patterns: Patterns, fixed: [Suspect]) -> Repa
         == is_all_fixed(of_run(ledger.failures, failure.commit, earlier), patterns, fixed)
     }
   } by {
+    // `mended` only has runs that failed, but so did every run before this one.
     earlier_runs_failed(ledger, failure, earlier)
   }
 

@@ -132,7 +132,6 @@ fn stretch_around(position: Size, test: Test, commits: [Commit]) -> Stretch? {
 
   for later in position + 1..commits.size {
     invariant position <= last < commits.size and commits[last].branch == branch
-    invariant never_passed(test, branch, commits, position, last)
     invariant are_adjacent(branch, commits, last, later)
 
     if commits[later].branch != branch { continue }
