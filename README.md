@@ -26,7 +26,9 @@ The figures are from the answer keys of histories 0 to 9,999.
      are separate. Its title ends with the branch. Its row names its first commit, and the branch's
      next commit after its last, or else says "still broken".
    - The other real breakages are one problem to a group of tests, marked "Isolated commits".
-   - Two bugs on exactly the same commits are one problem, and two flukes in a row are a stretch.
+   - Two bugs on exactly the same commits are one problem, as in 3% of histories. Two flukes in a
+     row are a stretch, as in 6%. In 0.07%, one bug's tests have different stretches, and so are
+     separate problems.
 4. **With a test chosen, a machine's or branch's cell is green even if other tests failed.** It's
    marked "chosen tests only".
 5. **A problem keeps its name under a filter, and Fix covers all of it.** Its title and its line of
@@ -42,13 +44,16 @@ The figures are from the answer keys of histories 0 to 9,999.
 - **Drag across the timeline or the chart** to choose dates. Escape abandons a drag. Once 100 runs
   or fewer are showing, the grid and the chart give each run its own column.
 - **Click a test, branch, machine, cause or problem** to narrow the board. All but a problem can
-  also be found by typing.
+  also be found by typing, where a space, underscore, hyphen and slash match each other. A problem
+  chooses its class and its machine or tests, so other real breakages of those tests still show.
+- **Test by test** returns to page 1 when the filters, dates or history change, and keeps its sort.
 - **Click a failed cell,** or **Evidence**, to see every run of those commits and why each verdict
   was reached. In the grid, the left and right arrows and Enter do the same, and with Shift the
   arrows stop at every cell.
 - **New history** invents another, and **Answer key** reveals the faults that were planted in it.
 - The history and the filters are in the address, so Back and shared links work. The browser
-  keeps each history's ticks until they're unticked, and a link doesn't carry them.
+  keeps each history's ticks until they're unticked, and a link doesn't carry them. A tick that was
+  saved on a real breakage before there were stretches is ignored.
 
 ## The rules, and what's proved
 
@@ -71,22 +76,29 @@ first three are the brief's.
    a grid row adds up those of its test, branch or machine. A cell is never green over a failure
    that's showing, or that's hidden only for its cause, nor where nothing ran. Its colors are just
    the classes of its failures that are showing. The columns have every run that the filter lets
-   through, and no other. (totals.stet, columns.stet, grid.stet)
+   through, and no other. The causes' percentages add up to 100, and each is less than a point from
+   the exact share. With no minutes lost, all are 0. (totals.stet, columns.stet, grid.stet)
 5. **Two tests share a group exactly when a chain of tests that keep failing together joins them,**
    as defined below. Two that were unreliable together in 5 runs, and never apart, are one group
    whatever else broke them. (groups.stet)
-6. **Each problem is listed once,** with all of its own failures and no others, and the costliest
-   comes first. (problems.stet)
+6. **Every failure is in exactly one problem.** Each problem is listed once, with all of its own
+   failures and no others, and the costliest comes first. Its tests are just those that have a
+   failure in it anywhere in the history. (problems.stet, roster.stet)
 7. **Fixes save a rerun exactly when they cover every failure of an earlier run of that commit.**
    Over the whole history, the saving is those reruns' minutes, each counted once. Under a filter,
    it's the share of them that's showing. One more tick never saves less. (repairs.stet)
+8. **A stretch's test never passed on that branch from its first commit to its last,** and passed on
+   the branch's commits just before and after, where there are any. Every stretch is found, and its
+   problem has just the failures in stretches with that branch and those ends. It's still broken
+   exactly when the branch has no later commit. (stretches.stet, problems.stet)
 
 ### Where the proofs stop
 
 - They're about calls that return. That the rules never panic is only tested.
-- They don't cover what the page passes to the rules. **That it classes and groups the whole
-  history, whatever the filter, is only tested,** and so is that a click keeps the history.
-  site/src/board.tests compares the totals, groups, problems and savings on the screen with a
+- They don't cover what the page passes to the rules. **That it works from the whole history,
+  whatever the filter, is only tested,** and so is that a click keeps the history. That's what keeps
+  a failure's class and problem, and a problem's title and commits, the same under any filter.
+  site/src/board.tests compares those, and the totals, groups and savings on the screen, with a
   separate, plain model (site/src/model.tests). It does so on over a dozen histories, under each
   kind of filter, and after each step of some random walks through the page.
 
@@ -97,7 +109,8 @@ These are only tested too:
 - The counts of runs and commits, the order of the grid's groups, the evidence and the table of
   tests.
 - Exactly which filter a click or an address gives, and that ticks are kept.
-- That a rerun's spare minutes fall to each test in turn.
+- That a rerun's spare minutes fall to each test in turn, and that spare percentage points go to the
+  largest remainders, the leftmost card first on a tie.
 - The invented history and its answer key.
 
 These are checked at run time, as a history is made, and the proofs rely on them: a run lists a
@@ -117,7 +130,8 @@ failed test only once, only a run that failed is rerun, and days and minutes are
 - **Two tests keep failing together** if both failed in at least 5 runs, and in at least half of
   the runs in which either did, leaving out a bad machine's failures. It's enough if that's true of
   their unreliable failures alone. Such pairs chain into groups, which no filter changes.
-- Every run tries every test, and a commit's runs all happen on the day that it was pushed.
+- Every commit is run at least once, every run tries every test, and a commit's runs all happen on
+  the day that it was pushed.
 
 ## The code
 
@@ -129,8 +143,9 @@ failed test only once, only a run that failed is rerun, and days and minutes are
 | board.stet, plan.stet, address.stet | The page's state. |
 | app.stet, views/ | What's drawn, each part with its styles and tests. |
 
-It uses Stet's look, data table, dialogs, tooltips, multi-select, range slider and icons. These
-parts were left out:
+It uses Stet's look, data table, dialogs, tooltips, multi-select, range slider and icons. The slider
+has no setting for what a screen reader says, so views/timeline.stet writes the dates onto its two
+fields. These parts were left out:
 
 - **extra/data_table, for the pass-and-fail grid.** That's a picture of some 4,000 cells which has
   to follow a drag, so each row is a few SVG paths.
