@@ -38,9 +38,30 @@ The figures are from the answer keys of histories 0 to 9,999.
 6. **Only reruns are lost time.** The wait for a bug to be fixed isn't, so a breakage that nobody
    reran costs nothing, and ranks last.
 
+## What's still going on
+
+Each problem has a status as of the end of the last chosen day. It's judged from all runs up to then,
+hidden or not, so no other filter, tick or order changes it. One that hadn't yet failed has none.
+
+- **An unreliable problem** is *rare* if its failures are on fewer than three commits. Otherwise it's
+  *ongoing* if it failed on that day or the six before, and else *quiet*.
+- **A real breakage** is *ongoing* if one of its failures is on a branch's latest commit, and else
+  *quiet*. It's never quiet until each failure's test has passed on a later commit of that branch.
+- **A bad machine** is *ongoing* until, after that problem's last failure, it has had three runs in
+  a row in which no test failed. Then it's *quiet*, even if a test later fails there for another cause.
+
+*Recent minutes* are those showing from six days before the last chosen day, or from the first chosen
+day if that's later.
+
 ## Using it
 
-- **Fix these first** ranks the likely problems. Tick **Fix** to see what a repair would have saved.
+- **Fix these first** lists the problems that have a failure showing. **Ongoing first** puts each in
+  the section for its status. Still going on has real breakages and then the rest, each by recent
+  minutes. The other two go by all the minutes showing, and start folded. They stay as they were
+  left until a reload, but can't be folded while nothing listed is ongoing. **Costliest first** is
+  one list.
+- Tick **Fix** to see what a repair would have saved, and how many recent minutes the ongoing ticked
+  problems alone would have saved, listed or not.
 - **Drag across the timeline or the chart** to choose dates. Escape abandons a drag. Once 100 runs
   or fewer are showing, the grid and the chart give each run its own column.
 - **Click a test, branch, machine, cause or problem** to narrow the board. All but a problem can
@@ -51,9 +72,9 @@ The figures are from the answer keys of histories 0 to 9,999.
   was reached. In the grid, the left and right arrows and Enter do the same, and with Shift the
   arrows stop at every cell.
 - **New history** invents another, and **Answer key** reveals the faults that were planted in it.
-- The history and the filters are in the address, so Back and shared links work. The browser
-  keeps each history's ticks until they're unticked, and a link doesn't carry them. A tick that was
-  saved on a real breakage before there were stretches is ignored.
+- The history, the filters and the order are in the address, so Back and shared links work. The
+  browser keeps each history's ticks until they're unticked, and a link doesn't carry them. A tick
+  that was saved on a real breakage before there were stretches is ignored.
 
 ## The rules, and what's proved
 
