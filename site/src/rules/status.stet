@@ -1,0 +1,121 @@
+// Judges whether each problem is still going on at the end of a day. It sees no filter or tick.
+import ./history { Commit, Day }
+import ./ledger { Failure, Ledger }
+import ./problems { Patterns, Suspect, suspect_of }
+import ./project { Branch }
+import ./recovery { has_recovered, is_well_again }
+
+pub const recent_days = 7
+pub const min_commits_to_judge = 3
+
+pub type Status = ongoing | quiet | rare
+
+pub data Standing { status: Status, last_failed: Day }
+
+// How each problem stood at the end of one day. One that hadn't yet failed has no standing.
+pub type Standings { found: Map<Suspect, Standing> }
+
+spec fn so_far(suspect: Suspect, ledger: Ledger, patterns: Patterns, day: Day) -> [Failure] {
+  ledger.failures.filter(it => it.day <= day).filter(it => suspect_of(it, patterns) == suspect)
+}
+
+// The numbers are README.md's. They're written out so that a slip in a constant is refused.
+spec fn due_status(suspect: Suspect, own: [Failure], commits: [Commit], day: Day) -> Status {
+  match suspect {
+    :unreliable(_) if not is_on_three_commits(own) => :rare
+    :unreliable(_) => if any it in own { it.day >= day - 6 } { :ongoing } else { :quiet }
+    :stretch(_) | :isolated(_) => if any it in own { is_latest(it.commit, commits, day) } {
+      :ongoing
+    } else {
+      :quiet
+    }
+    :machine(machine) => if is_well_again(machine, own, commits, day) { :quiet } else { :ongoing }
+  }
+}
+
+spec fn is_on_three_commits(own: [Failure]) -> Bool {
+  any one in own {
+    any two in own {
+      any three in own { one.commit < two.commit < three.commit }
+    }
+  }
+}
+
+// At the end of the day, this commit was its branch's latest.
+spec fn is_latest(position: Int, commits: [Commit], day: Day) -> Bool {
+  commit = commits.get(position) else return false
+  commit.day <= day and every later, other in commits {
+    if later > position and other.day <= day { other.branch != commit.branch }
+  }
+}
+
+pub fn Standings.new(ledger: Ledger, patterns: Patterns, day: Day) -> Standings {
+  claim every suspect: Suspect {
+    own = so_far(suspect, ledger, patterns, day)
+    match result.of(suspect) {
+      none => own.is_empty()
+      some(standing) => standing.status == due_status(suspect, own, ledger.commits, day)
+        and (any it in own { it.day == standing.last_failed })
+        and (every it in own { it.day <= standing.last_failed })
+    }
+  }
+
+  by_suspect = ledger.failures.filter(it => it.day <= day).group_by(it => suspect_of(it, patterns))
+
+  var found = Map<Suspect, Standing>()
+  for suspect, own in by_suspect { found[suspect] = judge(suspect, own, ledger.commits, day) }
+
+  Standings { found }
+}
+
+pub fn Standings.of(self, suspect: Suspect) -> Standing? { @found.get(suspect) }
+
+pub fn Standings.status(self, suspect: Suspect) -> Status? { @of(suspect)?.status }
+
+// `own` has all of the suspect's failures up to the end of `day`.
+fn judge(suspect: Suspect, own: [Failure], commits: [Commit], day: Day) -> Standing {
+  claim result.status == due_status(suspect, own, commits, day)
+  claim any it in own { it.day == result.last_failed }
+  claim every it in own { it.day <= result.last_failed }
+
+  last_failed = own.map(it => it.day).max() else panic("a problem has a failure")
+  is_ongoing = match suspect {
+    :unreliable(_) if is_rare(own) => return Standing { status: :rare, last_failed }
+    :unreliable(_) => day - last_failed < recent_days
+    :stretch(_) | :isolated(_) => is_on_a_latest_commit(own, commits, day)
+    :machine(machine) => not has_recovered(machine, own, commits, day)
+  }
+
+  Standing { status: if is_ongoing { :ongoing } else { :quiet }, last_failed }
+}
+
+fn is_rare(own: [Failure]) -> Bool {
+  claim result == not is_on_three_commits(own)
+
+  Set.of(own.map(it => it.commit)).size < min_commits_to_judge
+}
+
+fn is_on_a_latest_commit(own: [Failure], commits: [Commit], day: Day) -> Bool {
+  claim result == any it in own { is_latest(it.commit, commits, day) }
+
+  Branch.all.any(branch => {
+    latest = commits.find_last_where(commit => commit.day <= day and commit.branch == branch)
+    own.any(it => latest == it.commit)
+  })
+}
+
+// Nobody is told that a breakage is over until each test that it failed has been seen to pass.
+pub proof fn quiet_means_passed_since(ledger: Ledger, day: Day, failure: Failure) {
+  require ledger.commits.is_sorted_by(commit => commit.day)
+  require ledger.failures.has(failure), failure.cause == :breakage, failure.day <= day
+
+  spec patterns = Patterns(ledger)
+  claim if Standings(ledger, patterns, day).status(suspect_of(failure, patterns)) != :ongoing {
+    any later, commit in ledger.commits {
+      later > failure.commit
+        and commit.day <= day
+        and commit.branch == failure.branch
+        and any run in commit.runs { not run.failed.has(failure.test) }
+    }
+  }
+}
