@@ -8,6 +8,7 @@ import ./rules/filter { Filter, Span }
 import ./rules/ledger { Ledger }
 import ./rules/problems { Patterns, rank }
 import ./rules/roster { Roster }
+import ./rules/status { Standings, first_recent_day }
 import ./rules/totals { Totals }
 
 pub const first_seed = 2
@@ -33,6 +34,11 @@ pub live totals = Totals(@failures)
 pub live columns = columns_for(@ledger, @filter)
 pub live problems = rank(@failures, @patterns)
 pub live chosen = chosen_in(@filter)
+
+// The last chosen day is all that a status takes from the filter.
+pub live as_of = @filter.days.last
+pub live standings = Standings(@ledger, @patterns, @as_of)
+pub live since = first_recent_day(@filter.days)
 
 pub fn show(next: Filter) { router.step(address.link(@seed, next)) }
 

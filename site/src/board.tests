@@ -3,6 +3,7 @@ import random
 import test_tabs { BrowserTab, css, open_tab }
 import ./model { Entry }
 import ./rules/cause { Cause }
+import ./rules/history { Commit }
 import ./rules/project { Branch, Machine, Test }
 
 with test_tabs
@@ -11,8 +12,10 @@ with test_tabs
 // the culprits that are ticked.
 data Expected {
   seed: Int,
+  commits: List<Commit>,
   entries: List<Entry>,
   groups: List<List<Test>>,
+  by_culprit: Map<Text, List<Entry>>,
   first_day: Int = 0,
   last_day: Int = 111,
   only: List<Text> = [],
@@ -21,7 +24,20 @@ data Expected {
 
 fn Expected.new(history: Int) -> Expected {
   entries = model.entries(history)
-  Expected { seed: history, groups: model.groups(entries), entries }
+  groups = model.groups(entries)
+  by_culprit = entries.group_by(it => model.culprit(it, groups))
+  Expected { seed: history, commits: model.commits(history), entries, groups, by_culprit }
+}
+
+// All the entries of the problem that has these, whatever is hidden.
+fn Expected.whole(self, own: [Entry]) -> [Entry] { @by_culprit[model.culprit(own[0], @groups)] }
+
+fn Expected.status(self, own: [Entry]) -> Text { model.status(@whole(own), @commits, @last_day) }
+
+fn Expected.first_recent(self) -> Int { max(@first_day, @last_day - 6) }
+
+fn Expected.recent(self, own: [Entry]) -> List<Entry> {
+  own.filter(it => it.day >= @first_recent())
 }
 
 // A name is let through if it's chosen, or if nothing of its kind is.
@@ -55,6 +71,7 @@ fn compare(tab: BrowserTab, expected: Expected) {
   ranked = expected.problems()
   compare_problems(tab, ranked)
   compare_names(tab, expected, ranked)
+  compare_statuses(tab, expected, ranked)
   if not shown.is_empty() { compare_savings(tab, expected) }
 }
 
@@ -84,10 +101,9 @@ fn compare_problems(tab: BrowserTab, ranked: [List<Entry>]) {
 
 // A problem is named for all the failures that its Fix covers, and marks the tests that are hidden.
 fn compare_names(tab: BrowserTab, expected: Expected, ranked: [List<Entry>]) {
-  covered = expected.entries.group_by(it => model.culprit(it, expected.groups))
   var titles = List<Text>(), lines = List<List<Text>>()
   for own in ranked {
-    whole = covered[model.culprit(own[0], expected.groups)]
+    whole = expected.whole(own)
     names = model.tests_in(whole).map(test => {
       if own.any(it => it.test == test) { Text(test.name) } else { "{test.name} (hidden)" }
     })
@@ -100,6 +116,28 @@ fn compare_names(tab: BrowserTab, expected: Expected, ranked: [List<Entry>]) {
   expect tab.texts(css(".problem .members")) == lines.map(names => names.join(" + "))
   expect tab.texts(css(".problem .dimmed"))
     == lines.flatten().filter(it => it.ends_with("(hidden)"))
+}
+
+fn compare_statuses(tab: BrowserTab, expected: Expected, ranked: [List<Entry>]) {
+  expect tab.texts(css(".as-of")) == ["as of {model.date(expected.last_day)}"]
+  expect tab.texts(css(".problem .standing")) == ranked.map(own => expected.status_line(own))
+}
+
+fn Expected.status_line(self, own: [Entry]) -> Text {
+  verdict = @status(own)
+  if verdict == "rare" { return "Too rare to judge" }
+  if verdict == "quiet" {
+    last = @whole(own).last_where(it => it.day <= @last_day) else panic("it hadn't failed")
+    return "Last failed {model.date(last.day)}"
+  }
+
+  opening: Text = match own[0].cause {
+    :unreliable => "Still failing"
+    :breakage => "Broken as of {model.date(@last_day)}"
+    :bad_machine => "Still sick"
+  }
+
+  "{opening}, {model.cost_text(@recent(own))} since {model.date(@first_recent())}"
 }
 
 fn compare_savings(tab: BrowserTab, expected: Expected) {
@@ -156,7 +194,7 @@ fn Expected.follow(edit self, tab: BrowserTab, step: Step) {
     }
     :clear_filters => {
       if tab.is_enabled("Clear filters") { tab.click("Clear filters") }
-      self = Expected { seed: @seed, entries: @entries, groups: @groups, fixed: @fixed }
+      self = Expected { ..self, first_day: 0, last_day: 111, only: [] }
     }
     :new_history => {
       tab.click("New history")

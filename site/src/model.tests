@@ -192,6 +192,39 @@ pub fn origin(entry: Entry) -> Text {
   "Broke at {ends.first}, passed again at {next}"
 }
 
+// "ongoing", "quiet" or "rare" at the end of `day`, or "unseen" if the problem hadn't yet failed.
+// `whole` has all of its entries, whatever is hidden.
+pub fn status(whole: [Entry], all: [Commit], day: Int) -> Text {
+  own = whole.filter(it => it.day <= day)
+  past = all[..all.count(commit => commit.day <= day)]
+  last = own.last() else return "unseen"
+  if last.cause == :unreliable and own.group_by(it => it.hash).size < 3 { return "rare" }
+
+  var latest = Map<Branch, Text>()
+  for commit in past { latest[commit.branch] = commit.hash }
+
+  is_ongoing = match last.cause {
+    :unreliable => last.day + 6 >= day
+    :breakage => own.any(it => latest[it.branch] == it.hash)
+    :bad_machine => not results_after(last, past).contains("PPP")
+  }
+
+  if is_ongoing { "ongoing" } else { "quiet" }
+}
+
+// A P or an F for each run that the entry's machine passed or failed after it.
+fn results_after(entry: Entry, past: [Commit]) -> Text {
+  var results = ""
+  for commit in past {
+    for attempt, run in commit.runs {
+      if run.machine == entry.machine { results.add(if run.failed.is_empty() { "P" } else { "F" }) }
+      if commit.hash == entry.hash and attempt == entry.attempt { results.clear() }
+    }
+  }
+
+  results
+}
+
 // The entries whose rerun wouldn't have happened, if the culprits in `fixed` had been fixed. Each
 // commit is replayed without their failures, up to the first run that has none left.
 pub fn spared(all: [Entry], all_groups: [List<Test>], fixed: [Text]) -> List<Entry> {

@@ -3,6 +3,7 @@ import json { Json }
 import ./cause { Cause }
 import ./filter { Filter, Span }
 import ./groups { Groups }
+import ./history { Day }
 import ./ledger { Failure, Ledger, lost_minutes }
 import ./project { Machine, Test }
 import ./stretches { Stretch, Stretches, is_in_stretch }
@@ -64,6 +65,12 @@ pub fn Suspect.cause(self) -> Cause {
 pub data Problem { suspect: Suspect, failures: List<Failure> }
 
 pub fn Problem.minutes(self) -> Int { lost_minutes(@failures) }
+
+pub fn Problem.minutes_since(self, day: Day) -> Int {
+  claim result == lost_minutes(@failures.filter(failure => failure.day >= day))
+
+  @failures.sum(failure => if failure.day < day { 0 } else { failure.minutes() })
+}
 
 // The tests that have a failure showing. The roster has the hidden ones too.
 pub fn Problem.shown_tests(self) -> List<Test> {

@@ -1,4 +1,5 @@
 // Judges whether each problem is still going on at the end of a day. It sees no filter or tick.
+import ./filter { Span }
 import ./history { Commit, Day }
 import ./ledger { Failure, Ledger }
 import ./problems { Patterns, Suspect, suspect_of }
@@ -11,6 +12,13 @@ pub const min_commits_to_judge = 3
 pub type Status = ongoing | quiet | rare
 
 pub data Standing { status: Status, last_failed: Day }
+
+// The day from which minutes count as recent, when these dates are chosen.
+pub fn first_recent_day(days: Span) -> Day {
+  claim result == max(days.first, days.last - 6)
+
+  if days.length() <= recent_days { days.first } else { days.last + 1 - recent_days }
+}
 
 // How each problem stood at the end of one day. One that hadn't yet failed has no standing.
 pub type Standings { found: Map<Suspect, Standing> }

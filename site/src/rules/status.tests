@@ -1,3 +1,4 @@
+import ../model
 import ./project { Machine, Test }
 import ./samples { broken, commit, flipped, run }
 
@@ -69,4 +70,21 @@ test "a clean rerun of the last commit that a machine failed counts, and earlier
   retried = commit([run(:birch, [:login]), run(:ember, [:refund]), run(:birch, [])])
   commits = sick_day(0) + [green(0), green(0), green(0), retried, green(1), green(2)]
   expect statuses(commits, [0, 1, 2]) == [:ongoing, :ongoing, :quiet]
+}
+
+test "every problem's status agrees with the plain model, on every day of a history" {
+  set_time_limit(120s)
+  seed = each(2, 11, 96)
+  ledger = Ledger(model.commits(seed))
+  patterns = Patterns(ledger)
+  suspects = ledger.failures.group_by(it => suspect_of(it, patterns)).keys()
+
+  entries = model.entries(seed)
+  groups = model.groups(entries)
+  wholes = entries.group_by(it => model.culprit(it, groups)).values()
+  for day in 0..112 {
+    standings = Standings(ledger, patterns, day)
+    expect suspects.map(suspect => Text(standings.status(suspect)?.name else "unseen"))
+      == wholes.map(whole => model.status(whole, ledger.commits, day))
+  }
 }

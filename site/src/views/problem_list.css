@@ -1,7 +1,8 @@
 header { display: flex; align-items: baseline; justify-content: space-between; margin-bottom: 8px; }
 header h2 { font-size: 16px; }
+.as-of { color: var(--muted-foreground); font-size: 13px; font-weight: 500; white-space: nowrap; }
 header button { font-size: 12px; }
-ol { max-height: 860px; margin: 0 -16px; padding: 0 16px; overflow: auto; list-style: none; }
+ol { max-height: 1060px; margin: 0 -16px; padding: 0 16px; overflow: auto; list-style: none; }
 .example { margin-top: 16px; }
 .more { width: 100%; }
 
@@ -13,6 +14,9 @@ ol { max-height: 860px; margin: 0 -16px; padding: 0 16px; overflow: auto; list-s
 .heading strong { white-space: nowrap; }
 .title { flex: 0 1 auto; min-height: 0; padding: 0; font-weight: 650; text-align: start; white-space: normal; }
 .title:hover { color: var(--primary-text); text-decoration: underline; }
+
+.standing { justify-self: start; padding: 1px 7px; border-radius: 5px; background: var(--secondary); font-size: 12px; font-weight: 600; }
+.standing.ongoing { background: color-mix(in srgb, var(--cause) 14%, var(--card)); color: var(--cause-text); }
 
 .facts, .foot { flex-wrap: wrap; color: var(--muted-foreground); font-size: 12px; }
 .facts { display: flex; align-items: center; gap: 0 8px; }

@@ -21,7 +21,7 @@ pub view ProblemList() {
 
   <section class="panel" aria-label="Problems">
     <header>
-      <h2>"Fix these first"</h2>
+      <h2>"Fix these first " <span class="as-of">"as of {words.date(board.as_of)}"</span></h2>
       if @widened != board.filter {
         <button class="link" on.click={board.show(@widened)}>"Show all problems"</button>
       }
@@ -70,6 +70,7 @@ view ProblemRow(place: Int, problem: Problem) {
       </button>
       <strong>{words.minutes(@totals.minutes)}</strong>
     </div>
+    <StatusLine problem={problem}/>
     <p class="facts">
       <span class="kind"><CauseIcon cause={@cause}/>{@cause.label}</span>
       if problem.days() is some(days) {
@@ -108,6 +109,22 @@ view ProblemRow(place: Int, problem: Problem) {
       </label>
     </div>
   </li>
+}
+
+view StatusLine(problem: Problem) {
+  live standing = board.standings.of(problem.suspect) else panic("a listed problem has failed")
+  live recent =
+    "{words.minutes(problem.minutes_since(board.since))} since {words.date(board.since)}"
+
+  <p class="standing" class.ongoing={@standing.status == :ongoing}>
+    match (@standing.status, problem.suspect.cause()) {
+      (:ongoing, :unreliable) => "Still failing, {@recent}"
+      (:ongoing, :breakage) => "Broken as of {words.date(board.as_of)}, {@recent}"
+      (:ongoing, :bad_machine) => "Still sick, {@recent}"
+      (:quiet, _) => "Last failed {words.date(@standing.last_failed)}"
+      (:rare, _) => "Too rare to judge"
+    }
+  </p>
 }
 
 // The problem's tests, unless there's only the one that its title names.
