@@ -1,11 +1,24 @@
-// Writes a filter into the page's address and reads it back, so that links and Back both work.
-// Anything in an address that makes no sense is ignored.
+// Writes a filter and an order into the page's address and reads them back, so that links and Back
+// both work. Anything in an address that makes no sense is ignored.
 import ./rules/choice { all_choices, chosen_in, with_choices }
 import ./rules/filter { Filter, Span, all_days }
 import ./rules/history { Day }
 
-pub fn link(seed: Int, filter: Filter) -> Href {
-  "?history={seed}&days={days_text(filter.days)}&only={choices_text(filter)}"
+pub table Order   | label: Str {
+  ongoing_first   | "Ongoing first"
+  costliest_first | "Costliest first"
+}
+
+pub fn link(seed: Int, filter: Filter, order: Order) -> Href {
+  (days, only) = (days_text(filter.days), choices_text(filter))
+  match order {
+    :ongoing_first => "?history={seed}&days={days}&only={only}"
+    :costliest_first => "?history={seed}&days={days}&only={only}&order=cost"
+  }
+}
+
+pub fn read_order(text: Str) -> Order {
+  if text == "cost" { :costliest_first } else { :ongoing_first }
 }
 
 pub fn read_filter(days: Str, only: Str) -> Filter {

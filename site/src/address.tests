@@ -14,3 +14,8 @@ test "nonsense in an address is ignored" {
   expect read_filter("9-3", "atlas.atlas.x")
     == Filter { days: Span { first: 3, last: 9 }, machines: [:atlas] }
 }
+
+test "any order but cost is the default" {
+  expect read_order("cost") == :costliest_first
+  expect read_order(each("", "Cost", "costs", "ongoing")) == :ongoing_first
+}

@@ -1,6 +1,6 @@
-// The board's state. The address holds the history's seed and the filter, and the rest is derived.
+// The board's state. The address holds the seed, filter and order, and the rest is derived.
 import router
-import ./address
+import ./address { Order }
 import ./invent/builds
 import ./rules/choice { Choice, chosen_in, toggled }
 import ./rules/columns { columns_for }
@@ -8,6 +8,7 @@ import ./rules/filter { Filter, Span }
 import ./rules/ledger { Ledger }
 import ./rules/problems { Patterns, rank }
 import ./rules/roster { Roster }
+import ./rules/sections { sections_of }
 import ./rules/status { Standings, first_recent_day }
 import ./rules/totals { Totals }
 
@@ -39,8 +40,14 @@ pub live chosen = chosen_in(@filter)
 pub live as_of = @filter.days.last
 pub live standings = Standings(@ledger, @patterns, @as_of)
 pub live since = first_recent_day(@filter.days)
+pub live sections = sections_of(@problems, @standings, @since)
+pub live order = address.read_order(router.query("order") else "")
 
-pub fn show(next: Filter) { router.step(address.link(@seed, next)) }
+pub fn show(next: Filter) { router.step(address.link(@seed, next, @order)) }
+
+pub fn set_order(next: Order) {
+  if next != @order { router.step(address.link(@seed, @settled, next)) }
+}
 
 pub fn show_days(days: Span) { show(Filter { ..@settled, days }) }
 
@@ -48,12 +55,12 @@ pub fn preview_days(days: Span?) { @previewed = days }
 
 // The moves of one slide are a single step for Back.
 pub fn slide_days(days: Span) {
-  router.step(address.link(@seed, Filter { ..@settled, days }), name: "slide")
+  router.step(address.link(@seed, Filter { ..@settled, days }, @order), name: "slide")
 }
 
 pub fn toggle(choice: Choice) { show(toggled(@filter, choice)) }
 
 pub fn invent_another() {
   step = 1 + Random.below(seed_count - 1)
-  router.step(address.link((@seed.floor_mod(seed_count) + step) % seed_count, Filter {}))
+  router.step(address.link((@seed.floor_mod(seed_count) + step) % seed_count, Filter {}, @order))
 }

@@ -20,6 +20,7 @@ data Expected {
   last_day: Int = 111,
   only: List<Text> = [],
   fixed: List<Text> = [],
+  is_by_cost: Bool = false,
 }
 
 fn Expected.new(history: Int) -> Expected {
@@ -59,7 +60,20 @@ fn Expected.shown(self, some_entries: [Entry]) -> List<Entry> {
   })
 }
 
-fn Expected.problems(self) -> List<List<Entry>> { model.problems(@shown(@entries), @groups) }
+fn Expected.problems(self) -> List<List<Entry>> {
+  by_cost = model.problems(@shown(@entries), @groups)
+  if @is_by_cost { return by_cost }
+
+  ongoing = @having("ongoing", by_cost).sorted_by(own => -model.cost(@recent(own)))
+  ongoing.filter(own => own[0].cause == :breakage)
+    + ongoing.filter(own => own[0].cause != :breakage)
+    + @having("quiet", by_cost)
+    + @having("rare", by_cost)
+}
+
+fn Expected.having(self, verdict: Str, ranked: [List<Entry>]) -> List<List<Entry>> {
+  ranked.filter(own => @status(own) == verdict)
+}
 
 fn compare(tab: BrowserTab, expected: Expected) {
   shown = expected.shown(expected.entries)
@@ -72,6 +86,7 @@ fn compare(tab: BrowserTab, expected: Expected) {
   compare_problems(tab, ranked)
   compare_names(tab, expected, ranked)
   compare_statuses(tab, expected, ranked)
+  compare_sections(tab, expected, if expected.is_by_cost { [] } else { ranked })
   if not shown.is_empty() { compare_savings(tab, expected) }
 }
 
@@ -92,7 +107,9 @@ fn compare_groups(tab: BrowserTab, expected: Expected) {
 }
 
 fn compare_problems(tab: BrowserTab, ranked: [List<Entry>]) {
+  for heading in tab.texts(css(".fold[aria-expanded=false]")) { tab.click(heading) }
   if tab.count(css(".problem")) < ranked.size { tab.click(css(".more")) }
+  expect tab.texts(css(".problem .rank")) == List.filled_by(ranked.size, place => "{place + 1}")
   expect tab.texts(css(".problem strong")) == ranked.map(own => model.cost_text(own))
   expect tab.texts(css(".problem .kind")) == ranked.map(own => Text(own[0].cause.label))
   expect tab.texts(css(".problem .origin"))
@@ -116,6 +133,24 @@ fn compare_names(tab: BrowserTab, expected: Expected, ranked: [List<Entry>]) {
   expect tab.texts(css(".problem .members")) == lines.map(names => names.join(" + "))
   expect tab.texts(css(".problem .dimmed"))
     == lines.flatten().filter(it => it.ends_with("(hidden)"))
+}
+
+fn compare_sections(tab: BrowserTab, expected: Expected, ranked: [List<Entry>]) {
+  names = [("ongoing", "Still going on"), ("quiet", "Gone quiet"), ("rare", "Too rare to judge")]
+  var headings = List<Text>()
+  for (verdict, name) in names {
+    own = expected.having(verdict, ranked)
+    count = if own.size == 1 { "1 problem" } else { "{own.size} problems" }
+    if own.size > 0 {
+      headings.push("{name}: {count}, {model.cost_text(own.flatten())}")
+    }
+
+    expect tab.count(css(".section-{verdict} .problem")) == own.size
+  }
+
+  expect tab.texts(css(".by-status h3")) == headings
+  expect tab.is_visible(css(".none-ongoing"))
+    == (ranked.size > 0 and expected.having("ongoing", ranked).is_empty())
 }
 
 fn compare_statuses(tab: BrowserTab, expected: Expected, ranked: [List<Entry>]) {
@@ -158,6 +193,7 @@ type Step =
   | new_history
   | new_history_and_back
   | reload
+  | switch_order
 
 type Steps = List<Step> where it.size <= 10
 
@@ -176,7 +212,7 @@ fn Expected.follow(edit self, tab: BrowserTab, step: Step) {
     }
     :click_problem(_) | :tick_problem(_) if ranked.is_empty() => return
     :click_problem(number) => {
-      tab.click(css(".problem:nth-child({number % ranked.size + 1}) .title"))
+      tab.click(css(".problem:has([aria-label='Fix problem {number % ranked.size + 1}']) .title"))
       @single_out(ranked[number % ranked.size])
     }
     :tick_problem(number) => {
@@ -199,13 +235,18 @@ fn Expected.follow(edit self, tab: BrowserTab, step: Step) {
     :new_history => {
       tab.click("New history")
       expect history_in(tab) != @seed
-      self = Expected(history_in(tab) else panic("the address names no history"))
+      fresh = Expected(history_in(tab) else panic("the address names no history"))
+      self = Expected { ..fresh, is_by_cost: @is_by_cost }
     }
     :new_history_and_back => {
       tab.click("New history")
       tab.back()
     }
     :reload => tab.reload()
+    :switch_order => {
+      tab.click(if @is_by_cost { "Ongoing first" } else { "Costliest first" })
+      @is_by_cost = not @is_by_cost
+    }
   }
 }
 
@@ -250,7 +291,7 @@ test "the board agrees with the model after each of many random steps" {
       :click_cause(Cause.all[number % 3]), :click_row(number), :click_row(number),
       :click_problem(number), :tick_problem(number), :tick_problem(number),
       :slide_last_day(number), :show_all_dates, :clear_filters, :new_history,
-      :new_history_and_back, :reload,
+      :new_history_and_back, :reload, :switch_order,
     ]
     steps.push(kinds[rng.below(kinds.size)])
   }
@@ -258,15 +299,18 @@ test "the board agrees with the model after each of many random steps" {
   walk(rng.below(10_000), steps)
 }
 
-test "a new history stays through every kind of step" {
+test "a new history and either order stay through every kind of step" {
   set_time_limit(120s)
-  walk(first_seed, [
-    :tick_problem(0), :click_row(3), :new_history, :tick_problem(0), :tick_problem(1),
-    :tick_problem(3), :click_row(31), :click_row(26), :slide_last_day(70),
-    :click_cause(:unreliable), :click_problem(1), :click_row(0), :show_all_dates, :reload,
-    :clear_filters, :click_cause(:bad_machine), :click_problem(0), :tick_problem(0),
-    :new_history_and_back,
-  ])
+  walk(
+    first_seed,
+    List.filled(each(0, 1), Step.switch_order) + [
+      :tick_problem(0), :click_row(3), :new_history, :tick_problem(0), :tick_problem(1),
+      :tick_problem(3), :click_row(31), :click_row(26), :slide_last_day(70),
+      :click_cause(:unreliable), :click_problem(1), :click_row(0), :show_all_dates, :reload,
+      :clear_filters, :click_cause(:bad_machine), :click_problem(0), :tick_problem(0),
+      :new_history_and_back,
+    ],
+  )
 }
 
 test "no filter changes a history's groups, classes, minutes or titles" {

@@ -1,10 +1,20 @@
-header { display: flex; align-items: baseline; justify-content: space-between; margin-bottom: 8px; }
+header { display: flex; flex-wrap: wrap; align-items: baseline; justify-content: space-between; margin-bottom: 8px; }
 header h2 { font-size: 16px; }
 .as-of { color: var(--muted-foreground); font-size: 13px; font-weight: 500; white-space: nowrap; }
 header button { font-size: 12px; }
 ol { max-height: 1060px; margin: 0 -16px; padding: 0 16px; overflow: auto; list-style: none; }
 .example { margin-top: 16px; }
 .more { width: 100%; }
+.order { margin-bottom: 8px; }
+.order button { padding-inline: 8px; font-size: 12px; }
+
+section .none-ongoing { margin-block: 12px; font-weight: 600; }
+.by-status:not(.by-status + *) { margin-top: 10px; }
+h3 { border-top: 1px solid var(--border); font-size: 13px; font-weight: 650; }
+h3 > * { display: flex; align-items: center; justify-content: start; gap: 8px; width: 100%; min-height: 40px; padding: 0; font: inherit; }
+.fold:hover { color: var(--primary-text); }
+.section-ongoing ol { max-height: none; }
+.section-quiet ol, .section-rare ol { max-height: 560px; }
 
 .problem { position: relative; display: grid; gap: 2px; margin: 0; padding: 9px 0 9px 24px; }
 .problem + .problem { border-top: 1px solid var(--border); }

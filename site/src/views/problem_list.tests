@@ -24,7 +24,7 @@ test "the search tests are one problem, with their joint figures" {
 }
 
 test "the whole list is in order, and adds up to the total" {
-  tab = open_tab("/")
+  tab = open_tab("/?order=cost")
   expect tab.count(css(".problem")) == 8
   tab.click(css(".more"))
   minutes = tab.texts(css(".problem strong")).map(text => model.number_in(text))
@@ -33,7 +33,7 @@ test "the whole list is in order, and adds up to the total" {
 
 test "clicking a problem leaves just its minutes on the board" {
   set_time_limit(120s)
-  tab = open_tab("/?days=0-90&only=main")
+  tab = open_tab("/?days=0-90&only=main&order=cost")
   tab.click(css(".more"))
   for place, minutes in tab.texts(css(".problem strong")).first_items(12) {
     tab.click(css(".problem:nth-child({place + 1}) .title"))
@@ -49,7 +49,7 @@ test "dates with no failures have nothing to fix" {
 }
 
 test "the meters draw each problem's waiting and rerunning to one scale" {
-  tab = open_tab("/")
+  tab = open_tab(each("/", "/?order=cost"))
   minutes = tab.texts(css(".split-up")).flat_map(text => {
     [model.number_in(text), model.number_in(text.cut_text("waiting, ").1 else "")]
   })
@@ -79,7 +79,7 @@ fn number_of(tab: BrowserTab, title: Str) -> Int {
 }
 
 test "two bugs that overlap on one branch are two problems, each with its own Fix" {
-  tab = open_tab("/?history=11")
+  tab = open_tab("/?history=11&order=cost")
   tab.click(css(".more"))
   prices = number_of(tab, "3 cart and checkout tests on feat/new-search")
   header = number_of(tab, "orders/export_csv on feat/new-search")
@@ -100,7 +100,7 @@ test "two bugs that overlap on one branch are two problems, each with its own Fi
 }
 
 test "a bug's dates leave out a lone failure from ten weeks before" {
-  tab = open_tab("/?history=2")
+  tab = open_tab("/?history=2&order=cost")
   tab.click(css(".more"))
   expect tab.count(css(".problem")) == 33
   expect tab.texts(css(".tile strong")) == ["16,061 min", "11,057 min", "3,413 min", "1,591 min"]
@@ -115,7 +115,7 @@ test "a bug's dates leave out a lone failure from ten weeks before" {
 }
 
 test "a filter doesn't change where a bug began or ended" {
-  expect row(open_tab("/?history=2&days=92-92&only=delta"), 2) == [
+  expect row(open_tab("/?history=2&days=92-92&only=delta&order=cost"), 2) == [
     "auth/reset_password on main",
     "16 min",
     "2 commits, Dec 1",
@@ -124,7 +124,7 @@ test "a filter doesn't change where a bug began or ended" {
 }
 
 test "ticking a stretch leaves its test's isolated commits unticked, even after a reload" {
-  tab = open_tab("/?history=2")
+  tab = open_tab("/?history=2&order=cost")
   tab.click(css(".more"))
   expect row(tab, 13)[..2] == ["ui/date_picker on release", "379 min"]
   expect row(tab, 18) == ["ui/date_picker", "21 min", "1 commit, Nov 1", "Isolated commits"]
@@ -139,9 +139,9 @@ test "ticking a stretch leaves its test's isolated commits unticked, even after 
 }
 
 test "clicking a stretch chooses its class and its tests, but not its branch or dates" {
-  tab = open_tab("/?history=2")
+  tab = open_tab("/?history=2&order=cost")
   tab.click("auth/reset_password on main")
-  expect tab.address() == "/?history=2&days=0-111&only=breakage.reset_password"
+  expect tab.address() == "/?history=2&days=0-111&only=breakage.reset_password&order=cost"
   expect tab.texts(css(".problem .title")) == ["auth/reset_password on main", "auth/reset_password"]
 }
 
@@ -162,7 +162,7 @@ test "with one test chosen, a problem still names all that its Fix covers" {
 
 test "every title and its minutes fit in their row, on a phone and a laptop" {
   set_time_limit(120s)
-  tab = open_tab("/?history={each(11, 157)}")
+  tab = open_tab("/?history={each(11, 157)}&order=cost")
   tab.click(css(".more"))
   for width in [360, 1400] {
     tab.resize(width, 900)

@@ -77,7 +77,8 @@ test "only the savings on the chosen dates are counted" {
 
 test "each history keeps its own ticks, whichever tab makes them" {
   set_time_limit(120s)
-  (one, same, other) = (open_tab("/"), open_tab("/"), open_tab("/?history=14"))
+  (one, same) = (open_tab("/?order=cost"), open_tab("/?order=cost"))
+  other = open_tab("/?history=14&order=cost")
   one.click("Fix problem 2")
   other.click("Fix problem 1")
   same.click("Fix problem 1")
@@ -102,7 +103,7 @@ test "a tick that was saved on a whole group's breakages is dropped, and the oth
   suspects = [`{"unreliable":"autocomplete"}`, `{"broken":"date_picker"}`, `{"machine":"birch"}`]
   ticks = suspects.map(suspect => "\{\"seed\":2,\"suspect\":{suspect}\}")
   tab.store(:local, "build-health-ticks", "[{ticks.join(",")}]")
-  tab.visit("/")
+  tab.visit("/?order=cost")
   tab.click(css(".more"))
   expect tab.has_text(css(".savings"), "Fixing 2 problems ")
   expect tab.texts(css(".problem:has(:checked) .title")) == ["3 search tests", "Machine birch"]
