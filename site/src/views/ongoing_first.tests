@@ -1,0 +1,160 @@
+// The list's statuses, sections and order, in cases that the owner worked out.
+import test_tabs { BrowserTab, css, open_tab }
+
+with test_tabs
+
+// The title, minutes and status of the problem with this number.
+fn row(tab: BrowserTab, number: Int, parts: Str = ".title, strong, .standing") -> List<Text> {
+  tab.texts(css(".problem:has([aria-label='Fix problem {number}']) :is({parts})"))
+}
+
+fn headings(tab: BrowserTab) -> List<Text> { tab.texts(css(".by-status h3")) }
+
+// Whether Gone quiet, and Too rare to judge, have rows showing.
+fn unfolded(tab: BrowserTab) -> (Bool, Bool) {
+  (tab.count(css(".section-quiet .problem")) > 0, tab.count(css(".section-rare .problem")) > 0)
+}
+
+test "only what's still going on shows at first, and the numbers run through folded sections" {
+  tab = open_tab("/?history=2")
+  expect tab.is_visible("Fix these first as of Dec 20")
+  expect headings(tab) == [
+    "Still going on: 3 problems, 6,163 min",
+    "Gone quiet: 21 problems, 9,874 min",
+    "Too rare to judge: 9 problems, 24 min",
+  ]
+  expect tab.count(css(".problem")) == 3 and tab.count(css(".more")) == 0
+  expect row(tab, 1) == ["3 search tests", "4,045 min", "Still failing, 181 min since Dec 14"]
+  expect row(tab, 2)
+    == ["3 auth and cart tests", "1,548 min", "Still failing, 140 min since Dec 14"]
+  expect row(tab, 3) == ["2 db and orders tests", "570 min", "Still failing, 20 min since Dec 14"]
+
+  tab.click("Too rare to judge: 9 problems, 24 min")
+  expect tab.texts(css(".rank"))[3] == "25" and tab.count(css(".problem")) == 12
+  expect row(tab, 25) == ["email/receipt", "4 min", "Too rare to judge"]
+
+  tab.click("Gone quiet: 21 problems, 9,874 min")
+  expect tab.texts(css(".rank"))[3] == "4" and tab.count(css(".problem")) == 33
+  expect row(tab, 4) == ["ui/date_picker", "2,371 min", "Last failed Nov 25"]
+}
+
+test "hidden failures count for a status but not for recent minutes, and bars keep their scale" {
+  tab = open_tab("/?history=2&only=birch")
+  expect row(tab, 1) == ["3 auth and cart tests", "399 min", "Still failing, 82 min since Dec 14"]
+  expect row(tab, 2) == ["3 search tests", "860 min", "Still failing, 37 min since Dec 14"]
+  expect row(tab, 3, ".title, .standing")
+    == ["2 db and orders tests", "Still failing, 0 min since Dec 14"]
+  expect row(tab, 3, ".reach")[0].ends_with("Sep 1 – Dec 11")
+
+  for heading in headings(tab)[1..] { tab.click(heading) }
+  expect tab.texts(css(".section-quiet .problem:first-child :is(.rank, .title, strong)"))
+    == ["4", "Machine birch", "1,028 min"]
+
+  halves = tab.bounding_boxes(css(".meter i"))
+  for place, meter in tab.bounding_boxes(css(".meter")) {
+    gap = meter.width - halves[2 * place].width - halves[2 * place + 1].width
+    expect (gap < 0.1) == (place == 3)
+  }
+}
+
+test "a breakage that's still going on outranks a costlier unreliable problem" {
+  tab = open_tab("/?history=2&days=92-92&only=delta")
+  expect row(tab, 1, ".title, .standing, .origin") == [
+    "auth/reset_password on main",
+    "Broken as of Dec 1, 16 min since Dec 1",
+    "Broke at c354438, passed again at 78adddd",
+  ]
+  expect row(tab, 2) == ["3 search tests", "29 min", "Still failing, 29 min since Dec 1"]
+  expect headings(tab) == ["Still going on: 2 problems, 45 min"]
+}
+
+test "moving the last day replays the past" {
+  set_time_limit(120s)
+  tab = open_tab("/?history=2")
+  tab.click(css(".section-quiet .fold"))
+  cases = [
+    (92, 5, "ui/date_picker", "Still failing, 72 min since Nov 25"),
+    (93, 6, "ui/date_picker", "Last failed Nov 25"),
+    (30, 1, "Machine birch", "Still sick, 549 min since Sep 24"),
+    (31, 5, "Machine birch", "Last failed Sep 30"),
+  ]
+  for (day, number, title, standing) in cases {
+    tab.type("Last day", "{day}")
+    expect row(tab, number, ".title, .standing") == [title, standing]
+  }
+}
+
+test "a rare problem shows without a click when nothing is still going on" {
+  tab = open_tab("/?history=2&days=0-2&only=row_locks")
+  expect tab.is_visible("Nothing here is still going on.")
+  expect row(tab, 1) == ["2 db and orders tests", "21 min", "Too rare to judge"]
+
+  tab.type("Last day", "3")
+  expect not tab.is_visible("Nothing here is still going on.")
+  expect row(tab, 1, ".standing") == ["Still failing, 21 min since Aug 31"]
+}
+
+test "an isolated commit is still broken while its branch has had no other" {
+  tab = open_tab("/?history=96")
+  expect row(tab, 1, ".title, strong, .standing, .origin") == [
+    "3 checkout and email tests",
+    "173 min",
+    "Broken as of Dec 20, 52 min since Dec 14",
+    "Isolated commits",
+  ]
+  expect row(tab, 1, ".reach")[0].ends_with("Sep 1 – Dec 18")
+  expect row(tab, 2)
+    == ["3 checkout and email tests", "4,216 min", "Still failing, 286 min since Dec 14"]
+}
+
+test "Costliest first is one list with status lines, and one Back leaves it" {
+  tab = open_tab("/?history=2")
+  for _ in 0..2 { tab.click("Costliest first") }
+  expect tab.count(css(".problem")) == 8 and tab.is_visible("Show 25 more")
+  expect headings(tab).is_empty()
+  expect row(tab, 2) == ["ui/date_picker", "2,371 min", "Last failed Nov 25"]
+
+  tab.back()
+  expect chosen_order(tab) == ["Ongoing first"] and headings(tab).size == 3
+}
+
+fn chosen_order(tab: BrowserTab) -> List<Text> { tab.texts(css(".order [aria-pressed=true]")) }
+
+test "filters, Clear filters, New history and a reload keep the order" {
+  set_time_limit(120s)
+  tab = open_tab("/?history=2&order=cost")
+  for control in ["main", "Clear filters", "New history"] {
+    tab.click(control)
+    expect chosen_order(tab) == ["Costliest first"]
+  }
+
+  tab.reload()
+  expect chosen_order(tab) == ["Costliest first"] and tab.is_disabled("Clear filters")
+}
+
+test "the keyboard opens and folds a section, and keeps its place" {
+  tab = open_tab("/")
+  fold = css(".section-quiet .fold")
+  tab.press_in(fold, "enter")
+  expect unfolded(tab) == (true, false) and tab.attribute(fold, "aria-expanded") == "true"
+  tab.press("space")
+  expect unfolded(tab) == (false, false) and tab.attribute(fold, "aria-expanded") == "false"
+}
+
+test "sections are as they were left after a filter or the order has taken them away" {
+  set_time_limit(120s)
+  tab = open_tab("/")
+  tab.click(css(".section-rare .fold"))
+
+  // Both machines are quiet, so that section has to show, and the other is empty.
+  tab.click(css(".tile.cause-bad_machine"))
+  expect unfolded(tab) == (true, false) and tab.count(css(".fold")) == 0
+  tab.type("Last day", "0")
+  expect tab.is_visible("Nothing failed here, so there's nothing to fix.")
+  expect not tab.is_visible("Nothing here is still going on.")
+  tab.click("Clear filters")
+  expect unfolded(tab) == (false, true)
+
+  for order in ["Costliest first", "Ongoing first"] { tab.click(order) }
+  expect unfolded(tab) == (false, true)
+}
