@@ -179,6 +179,18 @@ fn compare_savings(tab: BrowserTab, expected: Expected) {
   spared = expected.shown(model.spared(expected.entries, expected.groups, expected.fixed))
   figures: List<Text> = if expected.fixed.is_empty() { [] } else { [model.cost_text(spared)] }
   expect tab.texts(css(".savings strong")) == figures
+  if expected.fixed.is_empty() { return }
+
+  ongoing = expected.fixed.filter(it => expected.status(expected.by_culprit[it]) == "ongoing")
+  recent = expected.recent(expected.shown(model.spared(expected.entries, expected.groups, ongoing)))
+  start = model.date(expected.first_recent())
+  sentence: Text = if ongoing.is_empty() {
+    "None of them is still going on."
+  } else {
+    "Since {start}, the ongoing ones would have saved {model.cost_text(recent)}."
+  }
+
+  expect tab.texts(css(".savings .recent")) == [sentence]
 }
 
 // Ways to use the page. A number picks one of the rows that are showing.

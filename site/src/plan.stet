@@ -22,6 +22,10 @@ pub live fixed = @ticks.value
 pub live repairs = Repairs(board.ledger, board.patterns, @fixed)
 pub live saved = @repairs.saved(board.failures)
 
+pub live fixed_ongoing = board.standings.ongoing_among(@fixed)
+live ongoing_repairs = Repairs(board.ledger, board.patterns, @fixed_ongoing)
+pub live saved_recently = @ongoing_repairs.saved_since(board.failures, board.since)
+
 pub fn set_fixed(suspect: Suspect, is_fixed: Bool) {
   tick = Tick { seed: board.seed, suspect, knows_stretches: true }
   @ticks.change(all => {

@@ -1,5 +1,6 @@
 // Works out which reruns would never have happened, if some problems had been fixed beforehand.
 import ./filter { Filter }
+import ./history { Day }
 import ./ledger { Failure, Ledger, lost_minutes, minutes_after, of_run }
 import ./problems { Patterns, Suspect, suspect_of }
 
@@ -87,6 +88,12 @@ pub fn Repairs.saved(self, failures: [Failure]) -> Int {
   claim 0 <= result <= lost_minutes(failures)
 
   lost_minutes(failures.filter(failure => @spares(failure)))
+}
+
+pub fn Repairs.saved_since(self, failures: [Failure], day: Day) -> Int {
+  claim result == failures.sum(it => if it.day >= day and @spares(it) { it.minutes() } else { 0 })
+
+  @saved(failures.filter(failure => failure.day >= day))
 }
 
 // Over the whole history, the saving is the minutes of the avoided reruns, each taken once, however

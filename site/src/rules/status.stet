@@ -80,6 +80,12 @@ pub fn Standings.of(self, suspect: Suspect) -> Standing? { @found.get(suspect) }
 
 pub fn Standings.status(self, suspect: Suspect) -> Status? { @of(suspect)?.status }
 
+pub fn Standings.ongoing_among(self, suspects: [Suspect]) -> List<Suspect> {
+  claim every it: Suspect { result.has(it) == (suspects.has(it) and @of(it)?.status == :ongoing) }
+
+  suspects.filter(suspect => @status(suspect) == :ongoing)
+}
+
 // `own` has all of the suspect's failures up to the end of `day`.
 fn judge(suspect: Suspect, own: [Failure], commits: [Commit], day: Day) -> Standing {
   claim result.status == due_status(suspect, own, commits, day)

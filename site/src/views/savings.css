@@ -10,3 +10,4 @@
   font-size: 13px;
 }
 .active { background: var(--success-soft); color: var(--success); }
+.recent { display: block; margin-top: 4px; }

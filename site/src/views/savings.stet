@@ -12,7 +12,16 @@ pub view Savings() {
       } else {
         "Fixing {plan.fixed.size.with_noun("problem", "problems")} would have saved "
         <strong>{words.minutes(plan.saved)}</strong>
-        ", or {words.percent(plan.saved, board.totals.minutes)} of those shown."
+        ", or {words.percent(plan.saved, board.totals.minutes)} of those shown. "
+        <span class="recent">
+          if plan.fixed_ongoing.is_empty() {
+            "None of them is still going on."
+          } else {
+            "Since {words.date(board.since)}, the ongoing ones would have saved "
+            <b>{words.minutes(plan.saved_recently)}</b>
+            "."
+          }
+        </span>
       }
     </p>
     if not plan.fixed.is_empty() {

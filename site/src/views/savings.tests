@@ -23,12 +23,14 @@ fn saved_on(commit: Commit, entries: [model.Entry]) -> Int {
 test "ticking the top problem shows what it would save, in words and on the chart" {
   entries = model.entries()
   saved = model.commits().sum(commit => saved_on(commit, entries))
+  recent = model.commits().filter(it => it.day >= 105).sum(commit => saved_on(commit, entries))
   percent = 100.0 * F64(saved) / F64(model.cost(entries))
 
   tab = open_tab("/")
   tab.click("Fix problem 1")
   expect tab.texts(css(".savings p")) == [
-    "Fixing 1 problem would have saved {saved.with_commas()} min, or {percent.to_fixed(0)}% of those shown.",
+    "Fixing 1 problem would have saved {saved.with_commas()} min, or {percent.to_fixed(0)}% of those shown."
+      + " Since Dec 14, the ongoing ones would have saved {recent} min.",
   ]
   expect tab.texts(css(".total strong")) == [model.cost_text(entries)]
 
@@ -114,4 +116,50 @@ test "a tick that was saved on a whole group's breakages is dropped, and the oth
   expect tab.has_text(css(".savings"), "Fixing 4 problems ")
   expect tab.texts(css(".problem:has(:checked) .title"))
     == ["3 search tests", "Machine birch", "ui/date_picker on release", "ui/date_picker"]
+}
+
+test "the ongoing problems' recent saving follows the whole saving, in either order" {
+  tab = open_tab("/?history=2")
+  expect tab.count(css(".savings .recent")) == 0
+  for number in 1..=3 { tab.click("Fix problem {number}") }
+  expect tab.texts(css(".savings :is(strong, .recent)"))
+    == ["6,292 min", "Since Dec 14, the ongoing ones would have saved 341 min."]
+
+  tab.click("Costliest first")
+  expect tab.texts(css(".savings :is(strong, b)")) == ["6,292 min", "341 min"]
+  expect tab.texts(css(".problem:has(:checked) .rank")) == ["1", "3"]
+}
+
+test "a tick stays when its problem goes quiet, but stops counting as ongoing" {
+  set_time_limit(120s)
+  tab = open_tab("/?history=2&days=0-25")
+  ticked = css(".problem:has(:checked) :is(.rank, .title, .standing)")
+  figures = css(".savings :is(strong, .recent)")
+  tab.click("Fix problem 1")
+  expect tab.texts(ticked)
+    == ["1", "2 db and orders tests on main", "Broken as of Sep 25, 1,027 min since Sep 19"]
+  expect tab.texts(figures)
+    == ["1,061 min", "Since Sep 19, the ongoing ones would have saved 1,061 min."]
+
+  tab.type("Last day", "26")
+  tab.click(css(".section-quiet .fold"))
+  expect tab.texts(ticked) == ["6", "2 db and orders tests on main", "Last failed Sep 25"]
+  expect tab.texts(figures) == ["1,061 min", "None of them is still going on."]
+
+  tab.click("Fix problem 1")
+  expect tab.texts(ticked)[1] == "Machine birch"
+  expect tab.texts(figures)
+    == ["1,817 min", "Since Sep 20, the ongoing ones would have saved 567 min."]
+
+  // Neither had failed by Sep 10.
+  tab.type("Last day", "10")
+  expect tab.texts(figures) == ["0 min", "None of them is still going on."]
+}
+
+test "a ticked problem is ongoing even when it isn't listed" {
+  tab = open_tab("/")
+  tab.click("Fix problem 1")
+  tab.click(css(".tile.cause-bad_machine"))
+  expect tab.is_visible("Nothing here is still going on.")
+  expect tab.texts(css(".recent")) == ["Since Dec 14, the ongoing ones would have saved 0 min."]
 }
