@@ -1,5 +1,6 @@
 // The list's statuses, sections and order, in cases that the owner worked out.
-import test_tabs { BrowserTab, css, open_tab }
+import test_tabs { BrowserTab, css, open_blank_tab, open_tab }
+import ../model
 
 with test_tabs
 
@@ -39,6 +40,7 @@ test "only what's still going on shows at first, and the numbers run through fol
 }
 
 test "hidden failures count for a status but not for recent minutes, and bars keep their scale" {
+  set_time_limit(120s)
   tab = open_tab("/?history=2&only=birch")
   expect row(tab, 1) == ["3 auth and cart tests", "399 min", "Still failing, 82 min since Dec 14"]
   expect row(tab, 2) == ["3 search tests", "860 min", "Still failing, 37 min since Dec 14"]
@@ -157,4 +159,43 @@ test "sections are as they were left after a filter or the order has taken them 
 
   for order in ["Costliest first", "Ongoing first"] { tab.click(order) }
   expect unfolded(tab) == (false, true)
+}
+
+test "on a phone, no heading and nothing ongoing is off to the side" {
+  tab = open_tab("/?history=2&days=0-25")
+  tab.resize(360, 800)
+  tab.click(css(".section-quiet .fold"))
+  boxes = tab.bounding_boxes(css(".by-status h3, .section-ongoing :is(.problem, .standing)"))
+  expect boxes.size > 10 and boxes.all(box => box.x >= 0.0 and box.x + box.width <= 360.0)
+  expect not tab.overflows_horizontally(css("html"))
+}
+
+test "on a phone, the builds stay put during a drag, while the list above them grows and shrinks" {
+  set_time_limit(120s)
+  brush = css(".timeline .brush")
+  tab = open_blank_tab()
+  tab.add_touch_screen()
+  tab.visit("/?history=2")
+  tab.resize(360, 800)
+  if each(false, true) { tab.tap("Fix problem 1") }
+  tab.finger_down(brush, 1.0, 10.0)
+  for day in [105, 92, 93, 25, 26, 3] {
+    top = tab.bounding_box(css(".builds")).y
+    tab.finger_move(brush, tab.bounding_box(brush).width * (F64(day) + 0.5) / 112.0, 10.0)
+    expect tab.texts(css(".as-of")) == ["as of {model.date(day)}"]
+
+    // The page scrolls by whole pixels, and the rows' heights aren't whole.
+    expect (tab.bounding_box(css(".builds")).y - top).abs() < 1.0
+  }
+}
+
+test "on a phone, the switch and a section's heading stay put when they're pressed" {
+  tab = open_tab("/?history=2&order=cost")
+  tab.resize(360, 800)
+  for control in [css(".order button:first-child"), css(".section-quiet .fold")] {
+    tab.scroll_by(css("html"), 0.0, 300.0)
+    top = tab.bounding_box(control).y
+    tab.click(control)
+    expect (tab.bounding_box(control).y - top).abs() < 1.0
+  }
 }

@@ -14,7 +14,7 @@ h3 { border-top: 1px solid var(--border); font-size: 13px; font-weight: 650; }
 h3 > * { display: flex; align-items: center; justify-content: start; gap: 8px; width: 100%; min-height: 40px; padding: 0; font: inherit; }
 .fold:hover { color: var(--primary-text); }
 .section-ongoing ol { max-height: none; }
-.section-quiet ol, .section-rare ol { max-height: 560px; }
+.by-status + .by-status ol { max-height: 560px; }
 
 .problem { position: relative; display: grid; gap: 2px; margin: 0; padding: 9px 0 9px 24px; }
 .problem + .problem { border-top: 1px solid var(--border); }
@@ -48,7 +48,14 @@ h3 > * { display: flex; align-items: center; justify-content: start; gap: 8px; w
   section { order: -1; }
   ol { display: flex; gap: 8px; margin-block: 8px; }
   .problem { flex: 0 0 300px; align-content: space-between; padding: 9px 10px 9px 30px; border: 1px solid var(--border); border-radius: 8px; }
+  .by-status ol { margin-top: 0; }
   .rank { left: 9px; }
   .foot { gap: 0 6px; }
   .example { display: none; }
+}
+
+/* A phone has room for one card, so what's still going on is stacked, and none is out of sight. */
+@media (max-width: 760px) {
+  .section-ongoing ol { flex-direction: column; }
+  .section-ongoing .problem { flex: none; }
 }

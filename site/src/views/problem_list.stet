@@ -1,4 +1,5 @@
 // The likely problems behind the failures that are showing.
+import browser
 import icons { Icon }
 import ../address { Order }
 import ../board
@@ -28,11 +29,26 @@ table section_name(status: Status) -> Str {
 // The sections that someone has opened. This outlasts a filter that leaves one empty.
 var opened = Set<Status>()
 
+// On a narrow screen, the browser holds the builds still as the list above them changes height. That
+// suits a drag, but would push a control of the list's own out of sight as it's pressed.
+action keep_scroll() {
+  restart if running
+
+  top = window.scroll_y
+  await next_draw()
+  window.scroll_to(window.scroll_x, top)
+}
+
+fn choose_order(order: Order) {
+  keep_scroll()
+  board.set_order(order)
+}
+
 pub view ProblemList() {
   var shows_all = false
   live widened = Filter { ..board.filter, tests: [], machines: [], causes: [] }
 
-  <section class="panel" aria-label="Problems">
+  <section class="panel problems" aria-label="Problems">
     <header>
       <h2>"Fix these first " <span class="as-of">"as of {words.date(board.as_of)}"</span></h2>
       if @widened != board.filter {
@@ -41,7 +57,7 @@ pub view ProblemList() {
     </header>
     <div class="segmented order" role="group" aria-label="Order of the problems">
       for order in Order.all {
-        <button class="small" aria-pressed={order == board.order} on.click={board.set_order(order)}>
+        <button class="small" aria-pressed={order == board.order} on.click={choose_order(order)}>
           {order.label}
         </button>
       }
@@ -85,6 +101,7 @@ view StatusSection(section: Section, can_fold: Bool) {
   live heading = "{section_name(section.status)}: {@count}, {words.minutes(section.minutes())}"
 
   fn toggle() {
+    keep_scroll()
     if @is_open { _ = @opened.swap_remove(section.status) } else { @opened.add(section.status) }
   }
 
