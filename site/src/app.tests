@@ -28,6 +28,10 @@ test "the help opens and closes" {
   tab.click("How it works")
   expect tab.has_text(css("dialog"), "at least 3 commits and 12 different tests")
   expect tab.has_text(css("dialog"), "two or more commits in a row on one branch")
+  for rule in ["fewer than 3 commits", "or the 6 before", "latest commit", "3 runs in a row"] {
+    expect tab.has_text(css("dialog"), rule)
+  }
+
   tab.click("Close")
   expect tab.count(css("dialog")) == 0
 }

@@ -4,6 +4,8 @@ import ../rules/bad_days { min_commits, min_tests }
 import ../rules/cause { Cause }
 import ../rules/columns { max_run_columns }
 import ../rules/groups { min_shared_runs }
+import ../rules/recovery { clean_runs_to_recover }
+import ../rules/status { min_commits_to_judge, recent_days }
 import ./cause_icon { CauseIcon }
 import ./dialog_heading { DialogHeading }
 
@@ -35,6 +37,14 @@ pub view Help(on.close) {
         "first commit and last commit are one problem, which says where it broke and where it "
         "passed again. A group's other real breakages are one problem, marked “Isolated commits”."
       </dd>
+      <dt>"Statuses"</dt>
+      <dd><Statuses/></dd>
+      <dt>"Recent minutes"</dt>
+      <dd>
+        "Those showing from {recent_days - 1} days before the last chosen day, or from the first "
+        "chosen day if that's later. “Still going on” has real breakages first and then the rest, "
+        "each by recent minutes. The second saving counts only those, and only the ongoing fixes."
+      </dd>
       <dt>"Fixes"</dt>
       <dd>
         "A rerun is only saved if an earlier run would have passed completely. So a fix can save "
@@ -49,6 +59,26 @@ pub view Help(on.close) {
       </dd>
     </dl>
   </dialog.Dialog>
+}
+
+view Statuses() {
+  "A problem's status is a guess, as of the end of the last chosen day. It's judged from all runs up "
+  "to then, hidden or not, so move that day to replay the past."
+  <ul>
+    <li>
+      "An unreliable problem is too rare to judge if it has failed on fewer than "
+      "{min_commits_to_judge} commits. Otherwise it's still going on if it failed on that day or the "
+      "{recent_days - 1} before, and else it has gone quiet."
+    </li>
+    <li>
+      "A real breakage is still going on while any of its failures is on a branch's latest commit, "
+      "and else it has gone quiet."
+    </li>
+    <li>
+      "A bad machine is still going on until, after that problem's last failure, it has had "
+      "{clean_runs_to_recover} runs in a row in which no test failed."
+    </li>
+  </ul>
 }
 
 view Definition(cause: Cause) {
