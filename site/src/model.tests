@@ -217,7 +217,10 @@ fn results_after(entry: Entry, past: [Commit]) -> Text {
   var results = ""
   for commit in past {
     for attempt, run in commit.runs {
-      if run.machine == entry.machine { results.add(if run.failed.is_empty() { "P" } else { "F" }) }
+      if run.machine == entry.machine {
+        results.add(if run.failed.is_empty() { "P" } else { "F" })
+      }
+
       if commit.hash == entry.hash and attempt == entry.attempt { results.clear() }
     }
   }

@@ -10,6 +10,7 @@ test "a history has commits every day, in order, and failures of every class" {
   commits = invent(each(0, 1, 2, -1, Int.max_value())).commits
   days = commits.map(commit => Int(commit.day))
   expect days.is_sorted() and Set.of(days).size == day_count
+  expect commits.all(commit => commit.runs.size > 0)
 
   failures = Ledger(commits).failures
   for cause in Cause.all {

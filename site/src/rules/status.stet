@@ -1,10 +1,13 @@
 // Judges whether each problem is still going on at the end of a day. It sees no filter or tick.
 import ./filter { Span }
 import ./history { Commit, Day }
-import ./ledger { Failure, Ledger }
+import ./ledger { Failure, Ledger, of_run }
 import ./problems { Patterns, Suspect, suspect_of }
-import ./project { Branch }
+import ./project { Branch, Test }
 import ./recovery { has_recovered, is_well_again }
+import ./stretches { Stretch, is_in_stretch, never_passed, row_is_in_a_stretch }
+
+part proofs/status
 
 pub const recent_days = 7
 pub const min_commits_to_judge = 3
@@ -25,6 +28,18 @@ pub type Standings { found: Map<Suspect, Standing> }
 
 spec fn so_far(suspect: Suspect, ledger: Ledger, patterns: Patterns, day: Day) -> [Failure] {
   ledger.failures.filter(it => it.day <= day).filter(it => suspect_of(it, patterns) == suspect)
+}
+
+spec fn is_due(
+  standing: Standing,
+  suspect: Suspect,
+  own: [Failure],
+  commits: [Commit],
+  day: Day,
+) -> Bool {
+  standing.status == due_status(suspect, own, commits, day)
+    and (any it in own { it.day == standing.last_failed })
+    and (every it in own { it.day <= standing.last_failed })
 }
 
 // The numbers are README.md's. They're written out so that a slip in a constant is refused.
@@ -62,16 +77,21 @@ pub fn Standings.new(ledger: Ledger, patterns: Patterns, day: Day) -> Standings 
     own = so_far(suspect, ledger, patterns, day)
     match result.of(suspect) {
       none => own.is_empty()
-      some(standing) => standing.status == due_status(suspect, own, ledger.commits, day)
-        and (any it in own { it.day == standing.last_failed })
-        and (every it in own { it.day <= standing.last_failed })
+      some(standing) => is_due(standing, suspect, own, ledger.commits, day)
     }
   }
 
   by_suspect = ledger.failures.filter(it => it.day <= day).group_by(it => suspect_of(it, patterns))
 
   var found = Map<Suspect, Standing>()
-  for suspect, own in by_suspect { found[suspect] = judge(suspect, own, ledger.commits, day) }
+  for suspect, own in by_suspect {
+    invariant every it: Suspect { found.has(it) == (by_suspect.has(it) and not _rest.has(it)) }
+    invariant every it, standing in found {
+      is_due(standing, it, so_far(it, ledger, patterns, day), ledger.commits, day)
+    }
+
+    found[suspect] = judge(suspect, own, ledger.commits, day)
+  }
 
   Standings { found }
 }
@@ -81,16 +101,16 @@ pub fn Standings.of(self, suspect: Suspect) -> Standing? { @found.get(suspect) }
 pub fn Standings.status(self, suspect: Suspect) -> Status? { @of(suspect)?.status }
 
 pub fn Standings.ongoing_among(self, suspects: [Suspect]) -> List<Suspect> {
-  claim every it: Suspect { result.has(it) == (suspects.has(it) and @of(it)?.status == :ongoing) }
+  claim every it: Suspect {
+    result.has(it) == (suspects.has(it) and @of(it)?.status == :ongoing)
+  }
 
   suspects.filter(suspect => @status(suspect) == :ongoing)
 }
 
 // `own` has all of the suspect's failures up to the end of `day`.
 fn judge(suspect: Suspect, own: [Failure], commits: [Commit], day: Day) -> Standing {
-  claim result.status == due_status(suspect, own, commits, day)
-  claim any it in own { it.day == result.last_failed }
-  claim every it in own { it.day <= result.last_failed }
+  claim is_due(result, suspect, own, commits, day)
 
   last_failed = own.map(it => it.day).max() else panic("a problem has a failure")
   is_ongoing = match suspect {
@@ -119,17 +139,39 @@ fn is_on_a_latest_commit(own: [Failure], commits: [Commit], day: Day) -> Bool {
 }
 
 // Nobody is told that a breakage is over until each test that it failed has been seen to pass.
-pub proof fn quiet_means_passed_since(ledger: Ledger, day: Day, failure: Failure) {
+pub proof fn quiet_means_passed_since(
+  ledger: Ledger,
+  patterns: Patterns,
+  day: Day,
+  failure: Failure,
+) {
   require ledger.commits.is_sorted_by(commit => commit.day)
+  require every commit in ledger.commits { commit.runs.size > 0 }
+  require identical(patterns, Patterns(ledger))
   require ledger.failures.has(failure), failure.cause == :breakage, failure.day <= day
+  require Standings(ledger, patterns, day).status(suspect_of(failure, patterns)) != :ongoing
+  claim any later, commit in ledger.commits {
+    later > failure.commit
+      and commit.day <= day
+      and commit.branch == failure.branch
+      and any run in commit.runs { not run.failed.has(failure.test) }
+  }
 
-  spec patterns = Patterns(ledger)
-  claim if Standings(ledger, patterns, day).status(suspect_of(failure, patterns)) != :ongoing {
-    any later, commit in ledger.commits {
-      later > failure.commit
-        and commit.day <= day
-        and commit.branch == failure.branch
-        and any run in commit.runs { not run.failed.has(failure.test) }
-    }
+  commits = ledger.commits
+  suspect = suspect_of(failure, patterns)
+  own = so_far(suspect, ledger, patterns, day)
+  prove own.has(failure)
+  prove due_status(suspect, own, commits, day) != :ongoing
+  prove every it in own { not is_latest(it.commit, commits, day) }
+
+  latest = commits.find_last_where(it => it.day <= day and it.branch == failure.branch) else return
+  prove is_latest(latest, commits, day)
+  prove failure.commit < latest
+  prove every position in 0..=latest { commits[position].day <= day }
+
+  // If the test hadn't passed since, this problem would have a failure on the latest commit.
+  if never_passed(failure.test, failure.branch, commits, failure.commit, latest) {
+    fails_again_in_same_problem(ledger, patterns, failure, latest)
+    prove any it in own { it.commit == latest }
   }
 }

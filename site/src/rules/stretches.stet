@@ -4,6 +4,8 @@ import ./history { Commit }
 import ./ledger { Failure, Ledger }
 import ./project { Branch, Test }
 
+part proofs/stretches
+
 // `first` and `last` are positions in the whole history, so other branches' commits may lie between
 // them. It names no test, so that tests which broke and recovered together have the same stretch.
 pub data Stretch { branch: Branch, first: Size, last: Size }
@@ -25,7 +27,13 @@ spec fn is_stretch_of(test: Test, stretch: Stretch, commits: [Commit]) -> Bool {
     }
 }
 
-spec fn never_passed(test: Test, branch: Branch, commits: [Commit], first: Int, last: Int) -> Bool {
+pub spec fn never_passed(
+  test: Test,
+  branch: Branch,
+  commits: [Commit],
+  first: Int,
+  last: Int,
+) -> Bool {
   every position, commit in commits {
     if first <= position <= last and commit.branch == branch { not commit.ever_passed(test) }
   }

@@ -9,7 +9,9 @@ import ./timeline { Timeline }
 // A mouse takes the focus from the list of problems, but a dragging finger doesn't. On a phone, the
 // browser would then hold that list still as it grew, and push this panel from under the finger.
 fn leave_problems() {
-  if document.query_selector(".problems :focus")?.as<HTMLElement>() is some(focused) { focused.blur() }
+  if document.query_selector(".problems :focus")?.as<HTMLElement>() is some(focused) {
+    focused.blur()
+  }
 }
 
 pub view BuildsPanel() {

@@ -29,8 +29,8 @@ table section_name(status: Status) -> Str {
 // The sections that someone has opened. This outlasts a filter that leaves one empty.
 var opened = Set<Status>()
 
-// On a narrow screen, the browser holds the builds still as the list above them changes height. That
-// suits a drag, but would push a control of the list's own out of sight as it's pressed.
+// On a narrow screen, the browser holds the builds still as the list above them changes height.
+// That suits a drag, but would push a control of the list's own out of sight as it's pressed.
 action keep_scroll() {
   restart if running
 

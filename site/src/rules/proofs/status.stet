@@ -1,0 +1,36 @@
+// The lemmas behind the claim that a quiet breakage has been seen to pass.
+part of status
+
+proof fn fails_again_in_same_problem(
+  ledger: Ledger,
+  patterns: Patterns,
+  failure: Failure,
+  later: Size,
+) {
+  require identical(patterns, Patterns(ledger))
+  require ledger.failures.has(failure), failure.commit < later < ledger.commits.size
+  require ledger.commits[later].branch == failure.branch, ledger.commits[later].runs.size > 0
+  require never_passed(failure.test, failure.branch, ledger.commits, failure.commit, later)
+  claim any it in ledger.failures {
+    it.commit == later and suspect_of(it, patterns) == suspect_of(failure, patterns)
+  }
+
+  is_entered(ledger, later, failure.test)
+  again =
+    ledger.failures.first_where(it => it.commit == later and it.test == failure.test) else return
+  row_is_in_a_stretch(failure.test, ledger.commits, failure.commit, later)
+  prove any stretch: Stretch {
+    is_in_stretch(failure, stretch, ledger.commits)
+      and is_in_stretch(again, stretch, ledger.commits)
+  }
+
+  prove suspect_of(again, patterns) == suspect_of(failure, patterns)
+}
+
+proof fn is_entered(ledger: Ledger, position: Size, test: Test) {
+  require position < ledger.commits.size, ledger.commits[position].runs.size > 0
+  require ledger.commits[position].runs[0].failed.has(test)
+  claim any it in ledger.failures { it.commit == position and it.test == test }
+
+  prove of_run(ledger.failures, position, 0).map(it => it.test).has(test)
+}
