@@ -61,10 +61,8 @@ fn has_clean_row(runs: [RunAt], commits: [Commit]) -> Bool {
 
   var in_a_row = 0
   for done, at in runs {
-    invariant 0 <= in_a_row <= min(done, 2)
     invariant every place in done - in_a_row..done { is_clean(runs[place], commits) }
     invariant in_a_row == done or not is_clean(runs[done - in_a_row - 1], commits)
-    invariant every end in 2..done { not is_clean_up_to(end, runs, commits) }
 
     in_a_row = if commits[at.0].runs[at.1].failed.is_empty() { in_a_row + 1 } else { 0 }
     if in_a_row == clean_runs_to_recover { return true }

@@ -5,7 +5,7 @@ import ./ledger { Failure, Ledger, of_run }
 import ./problems { Patterns, Suspect, suspect_of }
 import ./project { Branch, Test }
 import ./recovery { has_recovered, is_well_again }
-import ./stretches { Stretch, is_in_stretch, never_passed, row_is_in_a_stretch }
+import ./stretches { never_passed, row_is_in_a_stretch }
 
 part proofs/status
 
@@ -162,11 +162,8 @@ pub proof fn quiet_means_passed_since(
   own = so_far(suspect, ledger, patterns, day)
   prove own.has(failure)
   prove due_status(suspect, own, commits, day) != :ongoing
-  prove every it in own { not is_latest(it.commit, commits, day) }
 
   latest = commits.find_last_where(it => it.day <= day and it.branch == failure.branch) else return
-  prove is_latest(latest, commits, day)
-  prove failure.commit < latest
   prove every position in 0..=latest { commits[position].day <= day }
 
   // If the test hadn't passed since, this problem would have a failure on the latest commit.

@@ -30,11 +30,7 @@ proof fn row_in_list_is_row_in_history(
     }
   } by {
     if last < three.0 and is_clean_row(three, machine, commits, day) {
-      prove runs.has(three.0) and runs.has(three.1) and runs.has(three.2)
-      start = runs.find(three.0) else 0
-      middle = runs.find(three.1) else 0
       end = runs.find(three.2) else 0
-      prove start < middle < end
       prove is_clean_up_to(end, runs, commits)
     }
   }

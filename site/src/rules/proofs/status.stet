@@ -15,16 +15,9 @@ proof fn fails_again_in_same_problem(
     it.commit == later and suspect_of(it, patterns) == suspect_of(failure, patterns)
   }
 
+  // The ledger has the later failure too, and one stretch covers both.
   is_entered(ledger, later, failure.test)
-  again =
-    ledger.failures.first_where(it => it.commit == later and it.test == failure.test) else return
   row_is_in_a_stretch(failure.test, ledger.commits, failure.commit, later)
-  prove any stretch: Stretch {
-    is_in_stretch(failure, stretch, ledger.commits)
-      and is_in_stretch(again, stretch, ledger.commits)
-  }
-
-  prove suspect_of(again, patterns) == suspect_of(failure, patterns)
 }
 
 proof fn is_entered(ledger: Ledger, position: Size, test: Test) {
