@@ -199,3 +199,11 @@ test "on a phone, the switch and a section's heading stay put when they're press
     expect (tab.bounding_box(control).y - top).abs() < 1.0
   }
 }
+
+test "on a phone, Show all problems leaves the top of the list in sight" {
+  tab = open_tab("/?history=2&only=unreliable.facets")
+  tab.resize(360, 800)
+  tab.scroll_by(css("html"), 0.0, 300.0)
+  tab.click("Show all problems")
+  expect tab.bounding_box(css(".as-of")).y > 0.0
+}

@@ -48,11 +48,16 @@ pub view ProblemList() {
   var shows_all = false
   live widened = Filter { ..board.filter, tests: [], machines: [], causes: [] }
 
+  fn widen() {
+    keep_scroll()
+    board.show(@widened)
+  }
+
   <section class="panel problems" aria-label="Problems">
     <header>
       <h2>"Fix these first " <span class="as-of">"as of {words.date(board.as_of)}"</span></h2>
       if @widened != board.filter {
-        <button class="link" on.click={board.show(@widened)}>"Show all problems"</button>
+        <button class="link" on.click={widen()}>"Show all problems"</button>
       }
     </header>
     <div class="segmented order" role="group" aria-label="Order of the problems">
