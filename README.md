@@ -36,7 +36,7 @@ The figures are from the answer keys of histories 0 to 9,999.
    those failures showing is dimmed, and marked "(hidden)". The row's minutes, commits and dates
    count only what's showing. A bad machine is named for the machine, and has no line of tests.
 6. **Only reruns are lost time.** The wait for a bug to be fixed isn't, so a breakage that nobody
-   reran costs nothing, and ranks last.
+   reran costs nothing, and ranks last by cost.
 
 ## What's still going on
 
@@ -52,6 +52,23 @@ hidden or not, so no other filter, tick or order changes it. One that hadn't yet
 
 *Recent minutes* are those showing from six days before the last chosen day, or from the first chosen
 day if that's later.
+
+Statuses are guesses. This is how often they're wrong by the answer keys of histories 0 to 9,999,
+taking each of the 112 days as the last. A fault is *live* on the dates that the key gives, and a
+problem stands for each fault of its own class that has caused one of its failures so far.
+
+| | Live faults with no ongoing problem | Ongoing problems with no live fault |
+|-|-:|-:|
+| Unreliable tests | 7.2% | 10.5% |
+| Real breakages | 0.5% | 25.7% |
+| Bad machines | 1.0% | 10.6% |
+| All | 6.7% | 11.2% |
+| All, as of Dec 20 alone | 7.0% | 2.1% |
+
+Every live bug that was missed had yet to fail a run. About three quarters of the breakages wrongly
+called ongoing were never bugs, but flukes or a bad machine's failures that never passed on their
+commit. No planted bug is live on Dec 20, so "Broken as of Dec 20" was always one of those. The
+figures come from `status_scores` in site/src/invent/marking.tests.
 
 ## Using it
 
@@ -112,16 +129,27 @@ first three are the brief's.
    the branch's commits just before and after, where there are any. Every stretch is found, and its
    problem has just the failures in stretches with that branch and those ends. It's still broken
    exactly when the branch has no later commit. (stretches.stet, problems.stet)
+9. **Each problem's status and last failure are as defined above,** and it has a status exactly when
+   it has failed by that day. They're worked out from just the history and the day. (status.stet,
+   recovery.stet)
+10. **A real breakage is ongoing until each of its failures' tests has passed on a later commit of
+    that branch,** by the last chosen day. This one is proved only for histories whose commits are in
+    order of day and were each run. That the invented ones are is tested. (status.stet)
+11. **Each listed problem is in exactly one section, that of its status, and the sections' minutes add
+    up to "Lost to reruns".** Still going on has real breakages first, and then goes by recent
+    minutes. The others keep their order by cost, and the numbers run straight through.
+    (sections.stet)
 
 ### Where the proofs stop
 
 - They're about calls that return. That the rules never panic is only tested.
 - They don't cover what the page passes to the rules. **That it works from the whole history,
   whatever the filter, is only tested,** and so is that a click keeps the history. That's what keeps
-  a failure's class and problem, and a problem's title and commits, the same under any filter.
-  site/src/board.tests compares those, and the totals, groups and savings on the screen, with a
-  separate, plain model (site/src/model.tests). It does so on over a dozen histories, under each
-  kind of filter, and after each step of some random walks through the page.
+  a failure's class and problem, and a problem's title and commits, the same under any filter, and
+  lets only the last chosen day change a status. site/src/board.tests compares those, and the totals,
+  groups, sections and savings on the screen, with a separate, plain model (site/src/model.tests). It
+  does so on over a dozen histories, under each kind of filter, in both orders, and after each step
+  of some random walks through the page.
 
 These are only tested too:
 
@@ -129,7 +157,10 @@ These are only tested too:
   them with that model.
 - The counts of runs and commits, the order of the grid's groups, the evidence and the table of
   tests.
-- Exactly which filter a click or an address gives, and that ticks are kept.
+- Exactly which filter and order a click or an address gives, and that ticks and folds are kept.
+- That problems which tie on recent minutes stay in order of cost.
+- That the second saving is worked out from just the ongoing ticks and the recent days. Each of its
+  steps is proved.
 - That a rerun's spare minutes fall to each test in turn, and that spare percentage points go to the
   largest remainders, the leftmost card first on a tie.
 - The invented history and its answer key.
@@ -172,4 +203,6 @@ fields. These parts were left out:
   to follow a drag, so each row is a few SVG paths.
 - **extra/zoomable,** since choosing dates works the figures out again, and doesn't magnify them.
 - **extra/panes,** since the page scrolls as a whole, and its columns stack on a small screen.
+- **widgets/tabs,** since the switch reorders one list. It's the look's segmented buttons, as on the
+  chart.
 - **widgets/shortcuts,** since the only keys belong to the control that's in use.
