@@ -45,8 +45,10 @@ hidden or not, so no other filter, tick or order changes it. One that hadn't yet
 
 - **An unreliable problem** is *rare* if its failures are on fewer than three commits. Otherwise it's
   *ongoing* if it failed on that day or the six before, and else *quiet*.
-- **A real breakage** is *ongoing* if one of its failures is on a branch's latest commit, and else
-  *quiet*. It's never quiet until each failure's test has passed on a later commit of that branch.
+- **A real breakage** is *rare* if it's "Isolated commits" and its failures are on fewer than three
+  commits, even if one is a branch's latest. A stretch is never rare, however short. Otherwise a
+  breakage is *ongoing* if one of its failures is on a branch's latest commit, and else *quiet*. It's
+  never quiet until each failure's test has passed on a later commit of that branch.
 - **A bad machine** is *ongoing* until, after that problem's last failure, it has had three runs in
   a row in which no test failed. Then it's *quiet*, even if a test later fails there for another cause.
 
@@ -73,10 +75,10 @@ figures come from `status_scores` in site/src/invent/marking.tests.
 ## Using it
 
 - **Fix these first** lists the problems that have a failure showing. **Ongoing first** puts each in
-  the section for its status. Still going on has real breakages and then the rest, each by recent
-  minutes. The other two go by all the minutes showing, and start folded. They stay as they were
-  left until a reload, but can't be folded while nothing listed is ongoing. **Costliest first** is
-  one list.
+  the section for its status. Still going on has the stretches and then the rest, "Isolated commits"
+  among them, each by recent minutes, with ties in order of cost. The other two go by all the minutes
+  showing, and start folded. They stay as they were left until a reload, but can't be folded while
+  nothing listed is ongoing. **Costliest first** is one list.
 - Tick **Fix** to see what a repair would have saved, and how many recent minutes the ongoing ticked
   problems alone would have saved, listed or not.
 - **Drag across the timeline or the chart** to choose dates. Escape abandons a drag. Once 100 runs
