@@ -32,6 +32,8 @@ test "the help opens and closes" {
     expect tab.has_text(css("dialog"), rule)
   }
 
+  expect tab.has_text(css("dialog"), "has stretches first and then the rest")
+
   tab.click("Close")
   expect tab.count(css("dialog")) == 0
 }

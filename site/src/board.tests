@@ -65,8 +65,8 @@ fn Expected.problems(self) -> List<List<Entry>> {
   if @is_by_cost { return by_cost }
 
   ongoing = @having("ongoing", by_cost).sorted_by(own => -model.cost(@recent(own)))
-  ongoing.filter(own => own[0].cause == :breakage)
-    + ongoing.filter(own => own[0].cause != :breakage)
+  ongoing.filter(own => own[0].stretch is not none)
+    + ongoing.filter(own => own[0].stretch is none)
     + @having("quiet", by_cost)
     + @having("rare", by_cost)
 }

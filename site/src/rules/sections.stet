@@ -35,6 +35,13 @@ pub fn sections_of(ranked: [Problem], standings: Standings, since: Day) -> List<
     }
   }
 
+  // In Still going on, no problem is above a stretch unless it's a stretch too.
+  claim every place, problem in result[0].problems {
+    if problem.suspect is :stretch(_) {
+      every above in 0..place { result[0].problems[above].suspect is :stretch(_) }
+    }
+  }
+
   // The numbers run straight through.
   claim result[0].first_place == 0
   claim every next in 1..result.size {
@@ -58,14 +65,14 @@ fn having(wanted: Status, ranked: [Problem], standings: Standings) -> List<Probl
   ranked.filter(problem => standings.status(problem.suspect) == wanted)
 }
 
-// Real breakages come before the rest, and each of those goes by its recent minutes.
+// Stretches come before the rest, and each of those goes by its recent minutes.
 spec fn is_most_urgent_first(listed: [Problem], since: Day) -> Bool {
   every place in 1..listed.size {
     (above, below) = (listed[place - 1], listed[place])
-    if (above.suspect.cause() == :breakage) == (below.suspect.cause() == :breakage) {
+    if (above.suspect is :stretch(_)) == (below.suspect is :stretch(_)) {
       above.minutes_since(since) >= below.minutes_since(since)
     } else {
-      above.suspect.cause() == :breakage
+      above.suspect is :stretch(_)
     }
   }
 }
@@ -74,7 +81,7 @@ fn by_urgency(ongoing: [Problem], since: Day) -> List<Problem> {
   claim is_permutation(result, ongoing) and is_most_urgent_first(result, since)
   claim minutes_of(result) == minutes_of(ongoing)
 
-  ongoing.sorted_by(it => (it.suspect.cause() != :breakage, -it.minutes_since(since)))
+  ongoing.sorted_by(it => (it.suspect is not :stretch(_), -it.minutes_since(since)))
 }
 
 // Whatever is hidden, no problem or minute falls between the sections. Every listed problem has a

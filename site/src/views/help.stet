@@ -42,8 +42,9 @@ pub view Help(on.close) {
       <dt>"Recent minutes"</dt>
       <dd>
         "Those showing from {recent_days - 1} days before the last chosen day, or from the first "
-        "chosen day if that's later. “Still going on” has real breakages first and then the rest, "
-        "each by recent minutes. The second saving counts only those, and only the ongoing fixes."
+        "chosen day if that's later. “Still going on” has stretches first and then the rest, "
+        "“Isolated commits” among them, each by recent minutes. The second saving counts only those "
+        "minutes, and only the ongoing fixes."
       </dd>
       <dt>"Fixes"</dt>
       <dd>

@@ -59,7 +59,7 @@ test "hidden failures count for a status but not for recent minutes, and bars ke
   }
 }
 
-test "a breakage that's still going on outranks a costlier unreliable problem" {
+test "a stretch that's still going on outranks a costlier unreliable problem" {
   tab = open_tab("/?history=2&days=92-92&only=delta")
   expect row(tab, 1, ".title, .standing, .origin") == [
     "auth/reset_password on main",
@@ -96,17 +96,22 @@ test "a rare problem shows without a click when nothing is still going on" {
   expect row(tab, 1, ".standing") == ["Still failing, 21 min since Aug 31"]
 }
 
-test "an isolated commit is still broken while its branch has had no other" {
+test "isolated commits that are still broken go by their recent minutes, and not first" {
   tab = open_tab("/?history=96")
-  expect row(tab, 1, ".title, strong, .standing, .origin") == [
+  expect headings(tab)[0] == "Still going on: 4 problems, 6,420 min"
+  expect row(tab, 1)
+    == ["3 checkout and email tests", "4,216 min", "Still failing, 286 min since Dec 14"]
+  expect row(tab, 2, ".title, .standing")
+    == ["2 shipping tests", "Still failing, 187 min since Dec 14"]
+  expect row(tab, 3, ".title, strong, .standing, .origin") == [
     "3 checkout and email tests",
     "173 min",
     "Broken as of Dec 20, 52 min since Dec 14",
     "Isolated commits",
   ]
-  expect row(tab, 1, ".reach")[0].ends_with("Sep 1 – Dec 18")
-  expect row(tab, 2)
-    == ["3 checkout and email tests", "4,216 min", "Still failing, 286 min since Dec 14"]
+  expect row(tab, 3, ".reach") == ["6 commits, Sep 1 – Dec 18"]
+  expect row(tab, 4, ".title, .standing")
+    == ["3 search tests", "Still failing, 49 min since Dec 14"]
 }
 
 test "Costliest first is one list with status lines, and one Back leaves it" {
