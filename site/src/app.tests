@@ -33,6 +33,7 @@ test "the help opens and closes" {
   }
 
   expect tab.has_text(css("dialog"), "has stretches first and then the rest")
+  expect tab.has_text(css("dialog"), "“Isolated commits” problem is also too rare to judge")
 
   tab.click("Close")
   expect tab.count(css("dialog")) == 0

@@ -198,7 +198,9 @@ pub fn status(whole: [Entry], all: [Commit], day: Int) -> Text {
   own = whole.filter(it => it.day <= day)
   past = all[..all.count(commit => commit.day <= day)]
   last = own.last() else return "unseen"
-  if last.cause == :unreliable and own.group_by(it => it.hash).size < 3 { return "rare" }
+  is_isolated = last.cause == :breakage and last.stretch is none
+  is_on_few_commits = own.group_by(it => it.hash).size < 3
+  if (last.cause == :unreliable or is_isolated) and is_on_few_commits { return "rare" }
 
   var latest = Map<Branch, Text>()
   for commit in past { latest[commit.branch] = commit.hash }

@@ -89,17 +89,31 @@ fn score_statuses(edit scores: List<Score>, invention: Invention, days: Span) {
   }
 }
 
-test "a bug is missed until its branch has a commit, and lingers until the branch has another" {
+// Scores a bug that's live on days 1 to 3, fails these commits on day 2, and is seen to pass on
+// day 8.
+fn score_of_bug(commit_count: Size) -> Score {
   days = Span { first: 1, last: 3 }
   fault = Fault { story: "", cause: :breakage, tests: [:login], chance: 1.0, days }
-  commits = [broken([:login], day: 2), commit([run(:atlas, [])], day: 8)]
-  var invention = Invention { faults: [fault], commits }
-  invention.culprits[(0, 0, :login)] = 0
+  failed = List.filled(commit_count, broken([:login], day: 2))
+  var invention = Invention {
+    faults: [fault],
+    commits: failed + [commit([run(:atlas, [])], day: 8)],
+  }
+
+  for position in 0..commit_count { invention.culprits[(position, 0, :login)] = 0 }
 
   var scores = List.filled(3, Score {})
   score_statuses(edit scores, invention, all_days)
-  expect scores[1]
+  scores[1]
+}
+
+test "a bug is missed until its branch has a commit, and lingers until the branch has another" {
+  expect score_of_bug(2)
     == Score { live_faults: 3, missed: 1, unseen: 1, ongoing: 6, false_alarms: 4, lingering: 4 }
+}
+
+test "a bug that only ever fails one commit is never called ongoing" {
+  expect score_of_bug(1) == Score { live_faults: 3, missed: 3, unseen: 1 }
 }
 
 test "a live bug that has failed anything is always called ongoing" {

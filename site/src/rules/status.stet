@@ -45,7 +45,7 @@ spec fn is_due(
 // The numbers are README.md's. They're written out so that a slip in a constant is refused.
 spec fn due_status(suspect: Suspect, own: [Failure], commits: [Commit], day: Day) -> Status {
   match suspect {
-    :unreliable(_) if not is_on_three_commits(own) => :rare
+    :unreliable(_) | :isolated(_) if not is_on_three_commits(own) => :rare
     :unreliable(_) => if any it in own { it.day >= day - 6 } { :ongoing } else { :quiet }
     :stretch(_) | :isolated(_) => if any it in own { is_latest(it.commit, commits, day) } {
       :ongoing
@@ -114,7 +114,7 @@ fn judge(suspect: Suspect, own: [Failure], commits: [Commit], day: Day) -> Stand
 
   last_failed = own.map(it => it.day).max() else panic("a problem has a failure")
   is_ongoing = match suspect {
-    :unreliable(_) if is_rare(own) => return Standing { status: :rare, last_failed }
+    :unreliable(_) | :isolated(_) if is_rare(own) => return Standing { status: :rare, last_failed }
     :unreliable(_) => day - last_failed < recent_days
     :stretch(_) | :isolated(_) => is_on_a_latest_commit(own, commits, day)
     :machine(machine) => not has_recovered(machine, own, commits, day)
@@ -139,6 +139,7 @@ fn is_on_a_latest_commit(own: [Failure], commits: [Commit], day: Day) -> Bool {
 }
 
 // Nobody is told that a breakage is over until each test that it failed has been seen to pass.
+// Until then it's ongoing, or else it's isolated commits that are too few to judge.
 pub proof fn quiet_means_passed_since(
   ledger: Ledger,
   patterns: Patterns,
@@ -149,7 +150,14 @@ pub proof fn quiet_means_passed_since(
   require every commit in ledger.commits { commit.runs.size > 0 }
   require identical(patterns, Patterns(ledger))
   require ledger.failures.has(failure), failure.cause == :breakage, failure.day <= day
-  require Standings(ledger, patterns, day).status(suspect_of(failure, patterns)) != :ongoing
+
+  spec suspect = suspect_of(failure, patterns)
+  spec own = so_far(suspect, ledger, patterns, day)
+  spec status = Standings(ledger, patterns, day).status(suspect)
+
+  require status != :ongoing
+  require not (status == :rare and suspect is :isolated(_) and not is_on_three_commits(own))
+
   claim any later, commit in ledger.commits {
     later > failure.commit
       and commit.day <= day
@@ -158,8 +166,6 @@ pub proof fn quiet_means_passed_since(
   }
 
   commits = ledger.commits
-  suspect = suspect_of(failure, patterns)
-  own = so_far(suspect, ledger, patterns, day)
   prove own.has(failure)
   prove due_status(suspect, own, commits, day) != :ongoing
 

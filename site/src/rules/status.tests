@@ -43,10 +43,31 @@ test "a stretch is ongoing until its own branch has another commit, however long
   expect statuses(commits, [0, 1, 2, 49, 50]) == [none, :ongoing, :ongoing, :ongoing, :quiet]
 }
 
-test "isolated commits are ongoing while any of them is a branch's latest, even the oldest" {
+test "isolated commits are rare until the third, even while one is a branch's latest" {
+  commits = [1, 20, 40].flat_map(day => [broken([:login], day: day), green(day + 1)])
+  expect statuses(commits, [0, 1, 2, 20, 39, 40, 41])
+    == [none, :rare, :rare, :rare, :rare, :ongoing, :quiet]
+}
+
+test "many failures on two isolated commits are still rare" {
+  thrice = commit(List.filled(3, run(:atlas, [:login])))
+  expect statuses([thrice, green(0), thrice], [0]) == [:rare]
+}
+
+test "a test's flakes and stretches don't count toward its isolated commits" {
+  commits = [broken([:login]), green(0), flake(0), flake(0)] + List.filled(2, broken([:login]))
+  expect statuses(commits, [0]) == [:rare]
+}
+
+test "three isolated commits are ongoing while any is a branch's latest, even the oldest" {
   commits: List<Commit> = [
-    broken([:login], branch: :release), broken([:login], day: 1), green(2),
-    green(3, branch: :release), broken([:login], day: 4),
+    broken([:login], branch: :release),
+    broken([:login]),
+    green(0),
+    broken([:login], day: 1),
+    green(2),
+    green(3, branch: :release),
+    broken([:login], day: 4),
   ]
   expect statuses(commits, [2, 3, 4, 111]) == [:ongoing, :quiet, :ongoing, :ongoing]
 }

@@ -72,8 +72,9 @@ view Statuses() {
       "{recent_days - 1} before, and else it has gone quiet."
     </li>
     <li>
-      "A real breakage is still going on while any of its failures is on a branch's latest commit, "
-      "and else it has gone quiet."
+      "An “Isolated commits” problem is also too rare to judge if it has failed on fewer than "
+      "{min_commits_to_judge} commits, but a stretch never is. Any other real breakage is still going "
+      "on while one of its failures is on a branch's latest commit, and else it has gone quiet."
     </li>
     <li>
       "A bad machine is still going on until, after that problem's last failure, it has had "

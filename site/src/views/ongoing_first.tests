@@ -21,8 +21,8 @@ test "only what's still going on shows at first, and the numbers run through fol
   expect tab.is_visible("Fix these first as of Dec 20")
   expect headings(tab) == [
     "Still going on: 3 problems, 6,163 min",
-    "Gone quiet: 21 problems, 9,874 min",
-    "Too rare to judge: 9 problems, 24 min",
+    "Gone quiet: 14 problems, 9,818 min",
+    "Too rare to judge: 16 problems, 80 min",
   ]
   expect tab.count(css(".problem")) == 3 and tab.count(css(".more")) == 0
   expect row(tab, 1) == ["3 search tests", "4,045 min", "Still failing, 181 min since Dec 14"]
@@ -30,11 +30,12 @@ test "only what's still going on shows at first, and the numbers run through fol
     == ["3 auth and cart tests", "1,548 min", "Still failing, 140 min since Dec 14"]
   expect row(tab, 3) == ["2 db and orders tests", "570 min", "Still failing, 20 min since Dec 14"]
 
-  tab.click("Too rare to judge: 9 problems, 24 min")
-  expect tab.texts(css(".rank"))[3] == "25" and tab.count(css(".problem")) == 12
-  expect row(tab, 25) == ["email/receipt", "4 min", "Too rare to judge"]
+  tab.click("Too rare to judge: 16 problems, 80 min")
+  expect tab.texts(css(".rank"))[3] == "18" and tab.count(css(".problem")) == 19
+  expect row(tab, 20, ".title, strong, .standing, .kind")
+    == ["email/receipt", "4 min", "Too rare to judge", "Unreliable test"]
 
-  tab.click("Gone quiet: 21 problems, 9,874 min")
+  tab.click("Gone quiet: 14 problems, 9,818 min")
   expect tab.texts(css(".rank"))[3] == "4" and tab.count(css(".problem")) == 33
   expect row(tab, 4) == ["ui/date_picker", "2,371 min", "Last failed Nov 25"]
 }
@@ -98,7 +99,11 @@ test "a rare problem shows without a click when nothing is still going on" {
 
 test "isolated commits that are still broken go by their recent minutes, and not first" {
   tab = open_tab("/?history=96")
-  expect headings(tab)[0] == "Still going on: 4 problems, 6,420 min"
+  expect headings(tab) == [
+    "Still going on: 4 problems, 6,420 min",
+    "Gone quiet: 11 problems, 8,916 min",
+    "Too rare to judge: 4 problems, 35 min",
+  ]
   expect row(tab, 1)
     == ["3 checkout and email tests", "4,216 min", "Still failing, 286 min since Dec 14"]
   expect row(tab, 2, ".title, .standing")
@@ -112,6 +117,62 @@ test "isolated commits that are still broken go by their recent minutes, and not
   expect row(tab, 3, ".reach") == ["6 commits, Sep 1 – Dec 18"]
   expect row(tab, 4, ".title, .standing")
     == ["3 search tests", "Still failing, 49 min since Dec 14"]
+}
+
+test "a one-off is too rare to judge, but is still a real breakage with evidence and a Fix" {
+  tab = open_tab("/?history=2")
+  tab.click(css(".section-rare .fold"))
+  expect row(tab, 18) == ["ui/drag_and_drop", "35 min", "Too rare to judge"]
+  expect row(tab, 18, ".kind, .reach, .origin")
+    == ["Real breakage", "1 commit, Oct 9", "Isolated commits"]
+  expect row(tab, 19) == ["ui/date_picker", "21 min", "Too rare to judge"]
+
+  tab.click("Fix problem 18")
+  expect tab.texts(css(".savings :is(strong, .recent)"))
+    == ["29 min", "None of them is still going on."]
+  tab.click("Evidence for problem 18")
+  expect tab.has_text(css("dialog hgroup"), "35 min lost on 1 commit.")
+}
+
+test "isolated commits are judged from the day of the third" {
+  tab = open_tab("/?history=2&days=0-78&only=export_csv.breakage")
+  expect headings(tab) == ["Too rare to judge: 1 problem, 53 min"]
+  expect row(tab, 1) == ["orders/export_csv", "53 min", "Too rare to judge"]
+  expect row(tab, 1, ".reach")[0].starts_with("2 commits, ")
+
+  tab.type("Last day", "79")
+  expect headings(tab) == ["Gone quiet: 1 problem, 80 min"]
+  expect row(tab, 1) == ["orders/export_csv", "80 min", "Last failed Nov 18"]
+  expect row(tab, 1, ".reach")[0].starts_with("3 commits, ")
+}
+
+test "isolated commits that are hidden count toward the three" {
+  tab = open_tab("/?history=2&only=facets.breakage.main")
+  expect headings(tab) == ["Gone quiet: 1 problem, 5 min"]
+  expect row(tab, 1) == ["3 search tests", "5 min", "Last failed Nov 26"]
+  expect row(tab, 1, ".reach") == ["1 commit, Sep 21"]
+}
+
+test "a stretch of just two commits isn't too rare to judge" {
+  tab = open_tab("/?history=7&only=date_picker.breakage")
+  expect tab.count(css(".problem")) == 3 and tab.count(css(".section-quiet .problem")) == 3
+  expect row(tab, 3) == ["ui/date_picker on feat/one-click", "24 min", "Last failed Sep 14"]
+  expect row(tab, 3, ".reach")[0].starts_with("2 commits, ")
+}
+
+test "on an earlier day, a stretch still leads and the one-offs so far are too rare to judge" {
+  tab = open_tab("/?history=2&days=0-25")
+  expect row(tab, 1, ".title, .standing")
+    == ["2 db and orders tests on main", "Broken as of Sep 25, 1,027 min since Sep 19"]
+  expect headings(tab)[1..]
+    == ["Gone quiet: 1 problem, 448 min", "Too rare to judge: 8 problems, 9 min"]
+}
+
+test "a one-off keeps its place in Costliest first, and says that it's too rare to judge" {
+  tab = open_tab("/?history=2&order=cost")
+  tab.click("Show 25 more")
+  expect row(tab, 16) == ["3 search tests", "63 min", "Last failed Nov 26"]
+  expect row(tab, 17) == ["ui/drag_and_drop", "35 min", "Too rare to judge"]
 }
 
 test "Costliest first is one list with status lines, and one Back leaves it" {

@@ -118,6 +118,17 @@ test "a tick that was saved on a whole group's breakages is dropped, and the oth
     == ["3 search tests", "Machine birch", "ui/date_picker on release", "ui/date_picker"]
 }
 
+test "a saved tick on isolated commits counts, though they're too rare to judge" {
+  tab = open_blank_tab()
+  tick = `{"seed":2,"suspect":{"broken":"drag_and_drop"},"knows_stretches":true}`
+  tab.store(:local, "build-health-ticks", "[{tick}]")
+  tab.visit("/?history=2")
+  expect tab.texts(css(".savings :is(strong, .recent)"))
+    == ["29 min", "None of them is still going on."]
+  tab.click(css(".section-rare .fold"))
+  expect tab.is_checked("Fix problem 18")
+}
+
 test "the ongoing problems' recent saving follows the whole saving, in either order" {
   tab = open_tab("/?history=2")
   expect tab.count(css(".savings .recent")) == 0
