@@ -62,15 +62,16 @@ problem stands for each fault of its own class that has caused one of its failur
 | | Live faults with no ongoing problem | Ongoing problems with no live fault |
 |-|-:|-:|
 | Unreliable tests | 7.2% | 10.5% |
-| Real breakages | 0.5% | 25.7% |
+| Real breakages | 0.5% | 15.9% |
 | Bad machines | 1.0% | 10.6% |
-| All | 6.7% | 11.2% |
-| All, as of Dec 20 alone | 7.0% | 2.1% |
+| All | 6.7% | 10.7% |
+| All, as of Dec 20 alone | 7.0% | 2.0% |
 
-Every live bug that was missed had yet to fail a run. About three quarters of the breakages wrongly
-called ongoing were never bugs, but flukes or a bad machine's failures that never passed on their
-commit. No planted bug is live on Dec 20, so "Broken as of Dec 20" was always one of those. The
-figures come from `status_scores` in site/src/invent/marking.tests.
+When a live bug was missed, 93% of the time it had yet to fail a run, and otherwise it was "Isolated
+commits" and too rare to judge. Of the breakages wrongly called ongoing, 57% were never bugs, but
+flukes or a bad machine's failures that never passed on their commit. No planted bug is live on
+Dec 20, so "Broken as of Dec 20" was always one of those. The figures come from `status_scores` in
+site/src/invent/marking.tests, run on 100 histories at a time to stay within `stet eval`'s limit.
 
 ## Using it
 
