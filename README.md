@@ -135,13 +135,14 @@ first three are the brief's.
 9. **Each problem's status and last failure are as defined above,** and it has a status exactly when
    it has failed by that day. They're worked out from just the history and the day. (status.stet,
    recovery.stet)
-10. **A real breakage is ongoing until each of its failures' tests has passed on a later commit of
-    that branch,** by the last chosen day. This one is proved only for histories whose commits are in
+10. **A real breakage is never quiet until each of its failures' tests has passed on a later commit
+    of that branch,** by the last chosen day. Until then it's ongoing, or else it's "Isolated commits"
+    on fewer than three commits, and rare. This one is proved only for histories whose commits are in
     order of day and were each run. That the invented ones are is tested. (status.stet)
 11. **Each listed problem is in exactly one section, that of its status, and the sections' minutes add
-    up to "Lost to reruns".** Still going on has real breakages first, and then goes by recent
-    minutes. The others keep their order by cost, and the numbers run straight through.
-    (sections.stet)
+    up to "Lost to reruns".** In Still going on, no problem is above a stretch unless it's a stretch
+    too, and the stretches and the rest each go by recent minutes. The other sections keep their
+    order by cost, and the numbers run straight through. (sections.stet)
 
 ### Where the proofs stop
 
