@@ -42,6 +42,8 @@ The figures are from the answer keys of histories 0 to 9,999.
 
 Each problem has a status as of the end of the last chosen day. It's judged from all runs up to then,
 hidden or not, so no other filter, tick or order changes it. One that hadn't yet failed has none.
+But groups and stretches come from the whole history, so **a past day is judged with hindsight.** A
+bug on its first commit is already a stretch, and ongoing, if the branch's next commit will fail too.
 
 - **An unreliable problem** is *rare* if its failures are on fewer than three commits. Otherwise it's
   *ongoing* if it failed on that day or the six before, and else *quiet*.
@@ -72,6 +74,7 @@ commits" and too rare to judge. Of the breakages wrongly called ongoing, 57% wer
 flukes or a bad machine's failures that never passed on their commit. No planted bug is live on
 Dec 20, so "Broken as of Dec 20" was always one of those. The figures come from `status_scores` in
 site/src/invent/marking.tests, run on 100 histories at a time to stay within `stet eval`'s limit.
+They have the benefit of hindsight, without which more new bugs would be missed (see REVIEWS.md).
 
 ## Using it
 
@@ -123,8 +126,8 @@ first three are the brief's.
    as defined below. Two that were unreliable together in 5 runs, and never apart, are one group
    whatever else broke them. (groups.stet)
 6. **Every failure is in exactly one problem.** Each problem is listed once, with all of its own
-   failures and no others, and the costliest comes first. Its tests are just those that have a
-   failure in it anywhere in the history. (problems.stet, roster.stet)
+   failures that are showing, and no others. Its tests are just those that have a failure in it
+   anywhere in the history. Costliest first is in order of cost. (problems.stet, roster.stet)
 7. **Fixes save a rerun exactly when they cover every failure of an earlier run of that commit.**
    Over the whole history, the saving is those reruns' minutes, each counted once. Under a filter,
    it's the share of them that's showing. One more tick never saves less. (repairs.stet)
@@ -133,16 +136,17 @@ first three are the brief's.
    problem has just the failures in stretches with that branch and those ends. It's still broken
    exactly when the branch has no later commit. (stretches.stet, problems.stet)
 9. **Each problem's status and last failure are as defined above,** and it has a status exactly when
-   it has failed by that day. They're worked out from just the history and the day. (status.stet,
-   recovery.stet)
-10. **A real breakage is never quiet until each of its failures' tests has passed on a later commit
-    of that branch,** by the last chosen day. Until then it's ongoing, or else it's "Isolated commits"
-    on fewer than three commits, and rare. This one is proved only for histories whose commits are in
-    order of day and were each run. That the invented ones are is tested. (status.stet)
+   it has failed by the last chosen day. They depend only on that day and the whole history, later
+   commits included. (status.stet, recovery.stet)
+10. **A real breakage isn't called quiet until its tests have passed again.** Each test must have
+    passed on a later commit of the branch where it failed, by the last chosen day. Until then the
+    problem is ongoing, or too rare to judge if it's "Isolated commits" on fewer than three commits.
+    The proof assumes that commits are in date order and that each was run, which is only tested of
+    the invented histories. (status.stet)
 11. **Each listed problem is in exactly one section, that of its status, and the sections' minutes add
-    up to "Lost to reruns".** In Still going on, no problem is above a stretch unless it's a stretch
-    too, and the stretches and the rest each go by recent minutes. The other sections keep their
-    order by cost, and the numbers run straight through. (sections.stet)
+    up to "Lost to reruns".** Still going on has just the ongoing problems: first the stretches and
+    then the rest, each by recent minutes. The other two sections go by cost, but which of those two
+    a problem lands in is partly left to tests. The numbers run straight through. (sections.stet)
 
 ### Where the proofs stop
 
@@ -159,8 +163,10 @@ These are only tested too:
 
 - All that the page draws. Page tests read the figures, bars and cells back, and compare most of
   them with that model.
-- The counts of runs and commits, the order of the grid's groups, the evidence and the table of
-  tests.
+- The counts of runs and commits, a problem's range of dates, the order of the grid's groups, the
+  evidence and the table of tests.
+- That a quiet problem is in Gone quiet, and not in Too rare to judge. Its status is proved, but the
+  step that looks it up for the sections (`Standings.status`) has no claim of its own.
 - Exactly which filter and order a click or an address gives, and that ticks and folds are kept.
 - That problems which tie on recent minutes stay in order of cost.
 - That the second saving is worked out from just the ongoing ticks and the recent days. Each of its
