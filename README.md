@@ -145,8 +145,9 @@ first three are the brief's.
     the invented histories. (status.stet)
 11. **Each listed problem is in exactly one section, that of its status, and the sections' minutes add
     up to "Lost to reruns".** Still going on has just the ongoing problems: first the stretches and
-    then the rest, each by recent minutes. The other two sections go by cost, but which of those two
-    a problem lands in is partly left to tests. The numbers run straight through. (sections.stet)
+    then the rest, each by recent minutes. The other two sections go by cost, and the numbers run
+    straight through. That a quiet problem is in Gone quiet, and not in Too rare to judge, is only
+    tested, since `Standings.status`, which looks its status up, has no claim. (sections.stet)
 
 ### Where the proofs stop
 
@@ -165,8 +166,6 @@ These are only tested too:
   them with that model.
 - The counts of runs and commits, a problem's range of dates, the order of the grid's groups, the
   evidence and the table of tests.
-- That a quiet problem is in Gone quiet, and not in Too rare to judge. Its status is proved, but the
-  step that looks it up for the sections (`Standings.status`) has no claim of its own.
 - Exactly which filter and order a click or an address gives, and that ticks and folds are kept.
 - That problems which tie on recent minutes stay in order of cost.
 - That the second saving is worked out from just the ongoing ticks and the recent days. Each of its
