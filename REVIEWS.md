@@ -1,5 +1,66 @@
 # Reviews
 
+## 2027-01-08, second review, at 32d86ea
+
+**Three bugs, all in pointing at the grid or the chart.** No wrong class, group or total was found.
+
+### Bugs, worst first
+
+1. **On a touch screen, a tap near the last cell tapped opens the wrong evidence.**
+   - *Input:* open `?history=2&days=0-27` at 390 by 800, with touch. In the row db/migrations, tap
+     the middle of Sep 22's cell, close the evidence, and tap the middle of Sep 23's.
+   - *Right answer:* "db/migrations, Sep 23", "159 min lost on 8 commits". README.md says that a
+     click on a failed cell shows its commits, and a mouse at the same point does.
+   - *What it did:* it opened "db/migrations, Sep 22", "5 min lost on 1 commit", and did so again on
+     a further try. That's a bad machine's failure, in place of the day that main broke.
+   - *The same two taps elsewhere:* at 820 by 1180, the second opened another test's evidence,
+     "orders/cancel, Sep 23". With `days=14-27` on the phone, and a touch of radius 12 px, it opened
+     nothing and filtered the board to db/migrations. With all dates showing, Sep 24 opened Sep 22 too.
+   - A first tap can also miss near a row's start: with all dates showing on the phone,
+     chore/upgrades's failed cell for Sep 1 opened nothing.
+   - This was Chromium's emulated touch, and not a real phone. A page test shows it too, with
+     `add_touch_screen`, `finger_down` and `finger_up`, on `?history=2&days=0-27&only=migrations`.
+2. **A cell's tooltip stops the mouse from reaching the cells under it.**
+   - *Input:* open `?history=2` at 1440 by 1000. Rest the mouse on search/autocomplete's cell for
+     Sep 24 until its tooltip shows. Move straight down to search/reindex, wait, and click.
+   - *Right answer:* search/reindex's tooltip, "failed 7 of 49 runs", and then its evidence, as when
+     no tooltip was showing. site/style.css says that the pointer "still has to reach" those cells.
+   - *What it did:* search/autocomplete's tooltip stayed, covering three rows, and the click opened
+     nothing. A second click worked. A slow move of just one row got through.
+3. **After Back, a tooltip keeps the old board's figure.**
+   - *Input:* open `?history=2`, and click the card "Real breakages". Rest the mouse on the chart's
+     bar for Sep 24, and go Back without moving it.
+   - *Right answer:* "Sep 24: 524 min lost", which is what the bar now stands for, or no tooltip.
+   - *What it did:* it went on saying "Sep 24: 361 min lost", even when the mouse moved within the
+     bar. Likewise search/autocomplete's cell for Sep 21 kept "failed 1 of 44 runs", for 8 of 44.
+
+### What was tried
+
+All on the built page, served from a subfolder, in Chromium. The aim was what the first review left.
+
+- **What's drawn, against a new model** that shares only the invented runs with the page. Under 120
+  random filters in histories 200 to 239, the timeline, 4,329 bars in both colorings, the dates under
+  them, 119 drags on the chart, 280 evidence sheets and 40 answer keys all agreed. The bars' saved
+  parts added up to the stated saving.
+- **Input:** taps and finger drags, double clicks, tabbing through the page, the sliders' keys, a
+  15-second slide, choosing and removing filters by keyboard, and the table's page size.
+- **The browser:** storage that's full or blocked, which both give a warning, widths from 320 to
+  2,560 px, dark mode, forced colors and printing. Memory stayed level over 80 new histories.
+
+### For the owner to decide
+
+1. **The chart is blank on paper and in high contrast.** Printed with the default settings, it keeps
+   its axes and has no bars, as if nothing had been lost. Forced colors also blank the timeline and
+   the legend's colors. The grid survives both. Should either be supported?
+2. **With a class chosen, a cell's count of failed runs means two things.** In
+   `?history=2&only=breakage`, birch on Sep 21 "failed 2 of 13 runs", though it failed 12. With
+   `only=unreliable`, where none of its failures is showing, it "failed 12 of 13 runs". Should the
+   first say that 10 more failed for another cause?
+3. **Two bugs at once can widen an unreliable problem.** In `?history=90`, number 9 is the unreliable
+   "4 db, orders, and shipping tests", though only labels and rates were planted as unreliable. They
+   share a group with migrations and cancel, as two bugs were both on main from Dec 2 to 4. It follows
+   README.md's rule, and 5 of histories 0 to 999 have such a row. Should it be a stated limit?
+
 ## 2027-01-08, at cfe40cc
 
 **No bug found.**
