@@ -134,6 +134,47 @@ test "a one-off is too rare to judge, but is still a real breakage with evidence
   expect tab.has_text(css("dialog hgroup"), "35 min lost on 1 commit.")
 }
 
+test "a bug on a branch's latest commit is still going on, until that branch has passed" {
+  set_time_limit(120s)
+  tab = open_tab("/?history=142&days=0-14")
+  expect headings(tab)[0] == "Still going on: 6 problems, 1,682 min"
+  expect headings(tab).last() == "Too rare to judge: 1 problem, 64 min"
+  expect row(tab, 5, ".title, .standing, .origin")
+    == ["auth/reset_password", "Broken as of Sep 14, 50 min since Sep 8", "Isolated commits"]
+
+  tab.type("Last day", "15")
+  expect row(tab, 6, ".title, .standing")
+    == ["auth/reset_password", "Broken as of Sep 15, 50 min since Sep 9"]
+
+  tab.type("Last day", "16")
+  tab.click("Too rare to judge: 2 problems, 114 min")
+  expect tab.texts(css(".section-rare .title")).has("auth/reset_password")
+}
+
+test "two isolated commits are only too rare to judge once neither is a branch's latest" {
+  tab = open_tab("/?history=2&days=0-64&only=export_csv.breakage")
+  expect headings(tab) == ["Still going on: 1 problem, 53 min"]
+  expect row(tab, 1) == ["orders/export_csv", "53 min", "Broken as of Nov 3, 53 min since Oct 28"]
+  expect row(tab, 1, ".reach")[0].starts_with("2 commits, ")
+
+  tab.type("Last day", "65")
+  expect headings(tab) == ["Too rare to judge: 1 problem, 53 min"]
+  expect tab.is_visible("Nothing here is still going on.")
+}
+
+test "a one-off on a branch's latest commit counts toward the recent saving" {
+  tab = open_tab("/?history=2787")
+  expect headings(tab)[0] == "Still going on: 4 problems, 4,840 min"
+  expect headings(tab).last() == "Too rare to judge: 12 problems, 75 min"
+  expect row(tab, 4, ".title, .standing, .kind")
+    == ["orders/export_csv", "Broken as of Dec 20, 20 min since Dec 14", "Real breakage"]
+  expect row(tab, 4, ".reach")[0].starts_with("1 commit, ")
+
+  tab.click("Fix problem 4")
+  expect tab.texts(css(".savings :is(strong, .recent)"))
+    == ["20 min", "Since Dec 14, the ongoing ones would have saved 20 min."]
+}
+
 test "isolated commits are judged from the day of the third" {
   tab = open_tab("/?history=2&days=0-78&only=export_csv.breakage")
   expect headings(tab) == ["Too rare to judge: 1 problem, 53 min"]
