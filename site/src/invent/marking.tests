@@ -120,12 +120,11 @@ test "a bug that only ever fails one commit is never called ongoing" {
   expect score_of_bug(1) == Score { live_faults: 3, missed: 3, unseen: 1, too_rare: 2 }
 }
 
-test "a live bug that has failed anything is called ongoing, unless it's a one-off" {
+test "a live bug that has failed anything is always called ongoing" {
   set_time_limit(120s)
-  bugs = status_scores(0, 9)[1]
-  expect bugs.missed == bugs.unseen and bugs.missed < bugs.live_faults
 
-  // This is the first history with a real bug that's too rare to judge.
-  with_one_off = status_scores(142, 142)[1]
-  expect with_one_off.too_rare == 2 and with_one_off.missed == with_one_off.unseen + 2
+  // History 142 is the first with a bug whose problem is "Isolated commits".
+  (first_seed, last_seed) = each((0, 9), (142, 142))
+  bugs = status_scores(first_seed, last_seed)[1]
+  expect bugs.missed == bugs.unseen and bugs.missed < bugs.live_faults
 }

@@ -138,9 +138,9 @@ fn is_on_a_latest_commit(own: [Failure], commits: [Commit], day: Day) -> Bool {
   })
 }
 
-// Nobody is told that a breakage is over until each test that it failed has been seen to pass.
-// Until then it's ongoing, or else it's isolated commits that are too few to judge.
-pub proof fn quiet_means_passed_since(
+// No breakage is folded away, as quiet or as too rare to judge, until each test that it failed has
+// been seen to pass.
+pub proof fn ongoing_until_passed(
   ledger: Ledger,
   patterns: Patterns,
   day: Day,
@@ -150,14 +150,7 @@ pub proof fn quiet_means_passed_since(
   require every commit in ledger.commits { commit.runs.size > 0 }
   require identical(patterns, Patterns(ledger))
   require ledger.failures.has(failure), failure.cause == :breakage, failure.day <= day
-
-  spec suspect = suspect_of(failure, patterns)
-  spec own = so_far(suspect, ledger, patterns, day)
-  spec status = Standings(ledger, patterns, day).status(suspect)
-
-  require status != :ongoing
-  require not (status == :rare and suspect is :isolated(_) and not is_on_three_commits(own))
-
+  require Standings(ledger, patterns, day).status(suspect_of(failure, patterns)) != :ongoing
   claim any later, commit in ledger.commits {
     later > failure.commit
       and commit.day <= day
@@ -166,6 +159,8 @@ pub proof fn quiet_means_passed_since(
   }
 
   commits = ledger.commits
+  suspect = suspect_of(failure, patterns)
+  own = so_far(suspect, ledger, patterns, day)
   prove own.has(failure)
   prove due_status(suspect, own, commits, day) != :ongoing
 

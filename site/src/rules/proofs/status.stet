@@ -1,4 +1,4 @@
-// The lemmas behind the claim that a quiet breakage has been seen to pass.
+// The lemmas behind the claim that a breakage is ongoing until it has been seen to pass.
 part of status
 
 proof fn fails_again_in_same_problem(
