@@ -43,14 +43,13 @@ The figures are from the answer keys of histories 0 to 9,999.
 Each problem has a status as of the end of the last chosen day. It's judged from all runs up to then,
 hidden or not, so no other filter, tick or order changes it. One that hadn't yet failed has none.
 But groups and stretches come from the whole history, so **a past day is judged with hindsight.** A
-bug on its first commit is already a stretch, and ongoing, if the branch's next commit will fail too.
+bug on its first commit is already a stretch, and goes first, if the branch's next commit will fail too.
 
 - **An unreliable problem** is *rare* if its failures are on fewer than three commits. Otherwise it's
   *ongoing* if it failed on that day or the six before, and else *quiet*.
-- **A real breakage** is *rare* if it's "Isolated commits" and its failures are on fewer than three
-  commits, even if one is a branch's latest. A stretch is never rare, however short. Otherwise a
-  breakage is *ongoing* if one of its failures is on a branch's latest commit, and else *quiet*. It's
-  never quiet until each failure's test has passed on a later commit of that branch.
+- **A real breakage** is *ongoing* while one of its failures is on a branch's latest commit, on
+  however few commits. After that it's *rare* if it's "Isolated commits" and its failures are on
+  fewer than three commits, and else *quiet*. A stretch is never rare, however short.
 - **A bad machine** is *ongoing* until, after that problem's last failure, it has had three runs in
   a row in which no test failed. Then it's *quiet*, even if a test later fails there for another cause.
 
@@ -64,17 +63,16 @@ problem stands for each fault of its own class that has caused one of its failur
 | | Live faults with no ongoing problem | Ongoing problems with no live fault |
 |-|-:|-:|
 | Unreliable tests | 7.2% | 10.5% |
-| Real breakages | 0.5% | 15.9% |
+| Real breakages | 0.5% | 25.7% |
 | Bad machines | 1.0% | 10.6% |
-| All | 6.7% | 10.7% |
-| All, as of Dec 20 alone | 7.0% | 2.0% |
+| All | 6.7% | 11.2% |
+| All, as of Dec 20 alone | 7.0% | 2.1% |
 
-When a live bug was missed, 93% of the time it had yet to fail a run, and otherwise it was "Isolated
-commits" and too rare to judge. Of the breakages wrongly called ongoing, 57% were never bugs, but
-flukes or a bad machine's failures that never passed on their commit. No planted bug is live on
-Dec 20, so "Broken as of Dec 20" was always one of those. The figures come from `status_scores` in
-site/src/invent/marking.tests, run on 100 histories at a time to stay within `stet eval`'s limit.
-They have the benefit of hindsight, without which more new bugs would be missed (see REVIEWS.md).
+Every live bug that was missed had yet to fail a run. Of the breakages wrongly called ongoing, 77%
+were never bugs, but flukes or a bad machine's failures that never passed on their commit. No planted
+bug is live on Dec 20, so "Broken as of Dec 20" was always one of those. The figures come from
+`status_scores` in site/src/invent/marking.tests, run on 100 histories at a time to stay within
+`stet eval`'s limit. They have the benefit of hindsight.
 
 ## Using it
 
@@ -138,11 +136,9 @@ first three are the brief's.
 9. **Each problem's status and last failure are as defined above,** and it has a status exactly when
    it has failed by the last chosen day. They depend only on that day and the whole history, later
    commits included. (status.stet, recovery.stet)
-10. **A real breakage isn't called quiet until its tests have passed again.** Each test must have
-    passed on a later commit of the branch where it failed, by the last chosen day. Until then the
-    problem is ongoing, or too rare to judge if it's "Isolated commits" on fewer than three commits.
-    The proof assumes that commits are in date order and that each was run, which is only tested of
-    the invented histories. (status.stet)
+10. **A real breakage is ongoing until each of its failures' tests has passed on a later commit of
+    that branch,** by the last chosen day. The proof assumes that commits are in date order and that
+    each was run, which is only tested of the invented histories. (status.stet)
 11. **Each listed problem is in exactly one section, that of its status, and the sections' minutes add
     up to "Lost to reruns".** Still going on has just the ongoing problems: first the stretches and
     then the rest, each by recent minutes. The other two sections go by cost, and the numbers run

@@ -33,7 +33,9 @@ test "the help opens and closes" {
   }
 
   expect tab.has_text(css("dialog"), "has stretches first and then the rest")
-  expect tab.has_text(css("dialog"), "“Isolated commits” problem is also too rare to judge")
+  expect tab.has_text(css("dialog"), "on a branch's latest commit, on however few commits")
+  expect tab.has_text(css("dialog"), "After that, an “Isolated commits” problem is too rare")
+  expect tab.has_text(css("dialog"), "a past day is judged with hindsight")
 
   tab.click("Close")
   expect tab.count(css("dialog")) == 0

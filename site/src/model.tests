@@ -198,9 +198,6 @@ pub fn status(whole: [Entry], all: [Commit], day: Int) -> Text {
   own = whole.filter(it => it.day <= day)
   past = all[..all.count(commit => commit.day <= day)]
   last = own.last() else return "unseen"
-  is_isolated = last.cause == :breakage and last.stretch is none
-  is_on_few_commits = own.group_by(it => it.hash).size < 3
-  if (last.cause == :unreliable or is_isolated) and is_on_few_commits { return "rare" }
 
   var latest = Map<Branch, Text>()
   for commit in past { latest[commit.branch] = commit.hash }
@@ -210,6 +207,11 @@ pub fn status(whole: [Entry], all: [Commit], day: Int) -> Text {
     :breakage => own.any(it => latest[it.branch] == it.hash)
     :bad_machine => not results_after(last, past).contains("PPP")
   }
+
+  is_isolated = last.cause == :breakage and last.stretch is none
+  is_on_few_commits = own.group_by(it => it.hash).size < 3
+  may_be_rare = last.cause == :unreliable or (is_isolated and not is_ongoing)
+  if may_be_rare and is_on_few_commits { return "rare" }
 
   if is_ongoing { "ongoing" } else { "quiet" }
 }

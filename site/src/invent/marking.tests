@@ -34,13 +34,12 @@ test "a weak spot that strikes often is one group, and shares it with no other w
 }
 
 // How one class's statuses did, with each fault and problem counted once a day. Of the `missed`
-// faults, `unseen` had yet to fail anything, and `too_rare` had only problems too rare to judge. Of
-// the `false_alarms`, `lingering` stood for a fault that had ended.
+// faults, `unseen` had yet to fail anything. Of the `false_alarms`, `lingering` stood for a fault
+// that had ended.
 data Score {
   live_faults: Int = 0,
   missed: Int = 0,
   unseen: Int = 0,
-  too_rare: Int = 0,
   ongoing: Int = 0,
   false_alarms: Int = 0,
   lingering: Int = 0,
@@ -69,16 +68,13 @@ fn score_statuses(edit scores: List<Score>, invention: Invention, days: Span) {
     caused = first_days.keys().filter(pair => first_days[pair] <= day)
     matched = caused.filter(pair => invention.faults[pair.0].cause == pair.1.cause())
     suspects = Set.of(caused.map(pair => pair.1)).keys()
-    standings = Standings(ledger, patterns, day)
-    ongoing = standings.ongoing_among(suspects)
+    ongoing = Standings(ledger, patterns, day).ongoing_among(suspects)
 
     for place, fault in invention.faults {
       if not fault.days.has(day) { continue }
       edit score = scores[Int(fault.cause)]
       score.live_faults += 1
-      own = matched.filter(pair => pair.0 == place).map(pair => pair.1)
-      if not own.any(it => ongoing.has(it)) { score.missed += 1 }
-      if own.size > 0 and own.all(it => standings.status(it) == :rare) { score.too_rare += 1 }
+      if not matched.any(pair => pair.0 == place and ongoing.has(pair.1)) { score.missed += 1 }
       if not caused.any(pair => pair.0 == place) { score.unseen += 1 }
     }
 
@@ -112,12 +108,8 @@ fn score_of_bug(commit_count: Size) -> Score {
 }
 
 test "a bug is missed until its branch has a commit, and lingers until the branch has another" {
-  expect score_of_bug(2)
+  expect score_of_bug(each(1, 2))
     == Score { live_faults: 3, missed: 1, unseen: 1, ongoing: 6, false_alarms: 4, lingering: 4 }
-}
-
-test "a bug that only ever fails one commit is never called ongoing" {
-  expect score_of_bug(1) == Score { live_faults: 3, missed: 3, unseen: 1, too_rare: 2 }
 }
 
 test "a live bug that has failed anything is always called ongoing" {

@@ -45,13 +45,10 @@ spec fn is_due(
 // The numbers are README.md's. They're written out so that a slip in a constant is refused.
 spec fn due_status(suspect: Suspect, own: [Failure], commits: [Commit], day: Day) -> Status {
   match suspect {
+    :stretch(_) | :isolated(_) if any it in own { is_latest(it.commit, commits, day) } => :ongoing
     :unreliable(_) | :isolated(_) if not is_on_three_commits(own) => :rare
     :unreliable(_) => if any it in own { it.day >= day - 6 } { :ongoing } else { :quiet }
-    :stretch(_) | :isolated(_) => if any it in own { is_latest(it.commit, commits, day) } {
-      :ongoing
-    } else {
-      :quiet
-    }
+    :stretch(_) | :isolated(_) => :quiet
     :machine(machine) => if is_well_again(machine, own, commits, day) { :quiet } else { :ongoing }
   }
 }
@@ -114,9 +111,10 @@ fn judge(suspect: Suspect, own: [Failure], commits: [Commit], day: Day) -> Stand
 
   last_failed = own.map(it => it.day).max() else panic("a problem has a failure")
   is_ongoing = match suspect {
+    :stretch(_) | :isolated(_) if is_on_a_latest_commit(own, commits, day) => true
     :unreliable(_) | :isolated(_) if is_rare(own) => return Standing { status: :rare, last_failed }
     :unreliable(_) => day - last_failed < recent_days
-    :stretch(_) | :isolated(_) => is_on_a_latest_commit(own, commits, day)
+    :stretch(_) | :isolated(_) => false
     :machine(machine) => not has_recovered(machine, own, commits, day)
   }
 
@@ -140,12 +138,7 @@ fn is_on_a_latest_commit(own: [Failure], commits: [Commit], day: Day) -> Bool {
 
 // No breakage is folded away, as quiet or as too rare to judge, until each test that it failed has
 // been seen to pass.
-pub proof fn ongoing_until_passed(
-  ledger: Ledger,
-  patterns: Patterns,
-  day: Day,
-  failure: Failure,
-) {
+pub proof fn ongoing_until_passed(ledger: Ledger, patterns: Patterns, day: Day, failure: Failure) {
   require ledger.commits.is_sorted_by(commit => commit.day)
   require every commit in ledger.commits { commit.runs.size > 0 }
   require identical(patterns, Patterns(ledger))

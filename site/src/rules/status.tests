@@ -43,20 +43,29 @@ test "a stretch is ongoing until its own branch has another commit, however long
   expect statuses(commits, [0, 1, 2, 49, 50]) == [none, :ongoing, :ongoing, :ongoing, :quiet]
 }
 
-test "isolated commits are rare until the third, even while one is a branch's latest" {
+test "isolated commits are rare until the third, except while one is a branch's latest" {
   commits = [1, 20, 40].flat_map(day => [broken([:login], day: day), green(day + 1)])
   expect statuses(commits, [0, 1, 2, 20, 39, 40, 41])
-    == [none, :rare, :rare, :rare, :rare, :ongoing, :quiet]
+    == [none, :ongoing, :rare, :ongoing, :rare, :ongoing, :quiet]
 }
 
 test "many failures on two isolated commits are still rare" {
   thrice = commit(List.filled(3, run(:atlas, [:login])))
-  expect statuses([thrice, green(0), thrice], [0]) == [:rare]
+  expect statuses([thrice, green(0), thrice, green(1)], [0, 1]) == [:ongoing, :rare]
 }
 
 test "a test's flakes and stretches don't count toward its isolated commits" {
   commits = [broken([:login]), green(0), flake(0), flake(0)] + List.filled(2, broken([:login]))
   expect statuses(commits, [0]) == [:rare]
+}
+
+test "a one-off is ongoing until its own branch has another commit, however long that takes" {
+  commits: List<Commit> = [
+    broken([:login], branch: :release),
+    green(1),
+    green(50, branch: :release),
+  ]
+  expect statuses(commits, [0, 1, 49, 50]) == [:ongoing, :ongoing, :ongoing, :rare]
 }
 
 test "three isolated commits are ongoing while any is a branch's latest, even the oldest" {
@@ -95,7 +104,7 @@ test "a clean rerun of the last commit that a machine failed counts, and earlier
 
 test "every problem's status agrees with the plain model, on every day of a history" {
   set_time_limit(120s)
-  seed = each(2, 11, 96)
+  seed = each(2, 11, 96, 142)
   ledger = Ledger(model.commits(seed))
   patterns = Patterns(ledger)
   suspects = ledger.failures.group_by(it => suspect_of(it, patterns)).keys()

@@ -64,7 +64,8 @@ pub view Help(on.close) {
 
 view Statuses() {
   "A problem's status is a guess, as of the end of the last chosen day. It's judged from all runs up "
-  "to then, hidden or not, so move that day to replay the past."
+  "to then, hidden or not, so move that day to replay the past. Stretches and groups still come from "
+  "the whole history, so a past day is judged with hindsight."
   <ul>
     <li>
       "An unreliable problem is too rare to judge if it has failed on fewer than "
@@ -72,9 +73,9 @@ view Statuses() {
       "{recent_days - 1} before, and else it has gone quiet."
     </li>
     <li>
-      "An “Isolated commits” problem is also too rare to judge if it has failed on fewer than "
-      "{min_commits_to_judge} commits, but a stretch never is. Any other real breakage is still going "
-      "on while one of its failures is on a branch's latest commit, and else it has gone quiet."
+      "A real breakage is still going on while one of its failures is on a branch's latest commit, "
+      "on however few commits. After that, an “Isolated commits” problem is too rare to judge if it "
+      "has failed on fewer than {min_commits_to_judge} commits, and any other has gone quiet."
     </li>
     <li>
       "A bad machine is still going on until, after that problem's last failure, it has had "
