@@ -1,5 +1,6 @@
 // What a finger or a mouse gets from a point of the grid or the chart.
-import test_tabs { BrowserTab, css, open_blank_tab }
+import random
+import test_tabs { BoundingBox, BrowserTab, css, open_blank_tab, wait }
 
 with test_tabs
 
@@ -53,4 +54,51 @@ test "taps open cells that are far narrower than a finger, even at the start of 
   expect take_evidence(tab) == ["db/migrations, Sep 22", "5 min lost on 1 commit"]
   tap_cell(tab, "db/migrations", 24)
   expect take_evidence(tab) == ["db/migrations, Sep 24", "179 min lost on 10 commits"]
+}
+
+// The evidence and the address that a press led to. The board is left as it was.
+fn take_outcome(tab: BrowserTab, start: Str) -> (List<Text>, Text) {
+  outcome = (take_evidence(tab), tab.address())
+  if outcome.1 != start { tab.back() }
+
+  // Sooner than this, the page would take a press nearby for half of a double click.
+  wait(1s)
+  outcome
+}
+
+// Points in a box, which come in clusters of four that a fingertip would cover.
+fn clusters(box: BoundingBox, count: Int, seed: Int) -> List<(F64, F64)> {
+  var rng = random.new(seed), points = List<(F64, F64)>()
+  for _ in 0..count {
+    (x, y) = (rng.float() * (box.width - 24.0), rng.float() * (box.height - 24.0))
+    for _ in 0..4 {
+      points.push((x + 24.0 * rng.float(), y + 24.0 * rng.float()))
+    }
+  }
+
+  points
+}
+
+test "a tap anywhere among the rows does what a click there does, whatever was tapped before" {
+  set_time_limit(120s)
+  (days, width) = each(("21-25", 390), ("14-27", 820), ("23-23", 390), ("0-111", 820))
+  tab = open_with_touch("/?history=2&days={days}&only=autocomplete.facets.reindex", width, 1400)
+  start = tab.address()
+  rows = css(".run-grid .group")
+  points = clusters(tab.bounding_box(rows), 6, width)
+
+  tapped = points.map(((x, y)) => {
+    tab.finger_down(rows, x, y)
+    tab.finger_up()
+    take_outcome(tab, start)
+  })
+
+  for index, (x, y) in points {
+    tab.point_at(rows, x, y)
+    tab.pointer_down()
+    tab.pointer_up()
+    expect tapped[index] == take_outcome(tab, start)
+  }
+
+  expect tapped.any(it => not it.0.is_empty()) and tapped.any(it => it.1 != start)
 }
