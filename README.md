@@ -91,7 +91,7 @@ bug is live on Dec 20, so "Broken as of Dec 20" was always one of those. The fig
 - **Test by test** returns to page 1 when the filters, dates or history change, and keeps its sort.
 - **Click a failed cell,** or **Evidence**, to see every run of those commits and why each verdict
   was reached. In the grid, the left and right arrows and Enter do the same, and with Shift the
-  arrows stop at every cell.
+  arrows stop at every cell. A tap on the grid does just what a mouse click at that point does.
 - **New history** invents another, and **Answer key** reveals the faults that were planted in it.
 - The history, the filters and the order are in the address, so Back and shared links work. The
   browser keeps each history's ticks until they're unticked, and a link doesn't carry them. A tick

@@ -2,6 +2,7 @@
 import browser
 import ../board
 import ./chart { Chart }
+import ./exact_taps { ExactTaps }
 import ./filter_bar { FilterBar }
 import ./run_grid { RunGrid }
 import ./timeline { Timeline }
@@ -22,7 +23,7 @@ pub view BuildsPanel() {
       <p class="empty">"No runs match these filters. Try more days, or remove a filter."</p>
     } else {
       <Chart/>
-      <RunGrid/>
+      <ExactTaps><RunGrid/></ExactTaps>
     }
   </section>
 }

@@ -81,7 +81,7 @@ fn clusters(box: BoundingBox, count: Int, seed: Int) -> List<(F64, F64)> {
 
 test "a tap anywhere among the rows does what a click there does, whatever was tapped before" {
   set_time_limit(120s)
-  (days, width) = each(("21-25", 390), ("14-27", 820), ("23-23", 390), ("0-111", 820))
+  (days, width) = each(("21-25", 390), ("14-27", 820), ("24-24", 390), ("0-111", 820))
   tab = open_with_touch("/?history=2&days={days}&only=autocomplete.facets.reindex", width, 1400)
   start = tab.address()
   rows = css(".run-grid .group")
@@ -101,4 +101,15 @@ test "a tap anywhere among the rows does what a click there does, whatever was t
   }
 
   expect tapped.any(it => not it.0.is_empty()) and tapped.any(it => it.1 != start)
+}
+
+test "a tap at the edge of the screen isn't lost to the row beyond it" {
+  set_time_limit(120s)
+  name = css(".strip .name", text: "search/facets")
+  tab = open_with_touch("/?history=2", 390, 800)
+  box = tab.bounding_box(name)
+  tab.resize(390, (box.y + box.height).floor().to_int_clamped(0, 9999))
+  tab.finger_down(name, 100.0, box.height - each(1.0, 1.5, 2.0))
+  tab.finger_up()
+  expect tab.texts(css(".chosen .name")) == ["search/facets"]
 }

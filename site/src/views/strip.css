@@ -15,6 +15,8 @@ path { fill: var(--cause); }
 
 .cursor { position: absolute; top: 0; height: 100%; min-width: 0; min-height: 0; padding: 0; border: 0; border-radius: 1px; background: none; }
 .cursor span { position: absolute; inset: 0; }
+/* A browser aims a tap at a small button that's near it, or else at the next row, even off the screen. */
+.cursor:not(.under-mouse) { pointer-events: none; }
 .cursor.idle { cursor: default; }
 .cells:hover .cursor { outline: 1.5px solid var(--foreground); }
 

@@ -23,11 +23,19 @@ pub view Strip(choice: Choice) {
 view Cells(choice: Choice, row: Row, count: Int) {
   var pointed = 0
   var jumps = 0
+  var has_mouse = false
 
   // The columns may have become fewer since the cursor was put there.
   live place = min(@pointed, count - 1)
   live tip = "{heading(choice, @place)}: {outcome(row, @place)}"
   live id: HtmlName = "cursor-{choice.id()}"
+
+  // A finger is left to ExactTaps, which plays a tap as a mouse's click.
+  fn follow_mouse(event: PointerEvent) {
+    if event.touch { return }
+    @pointed = column_at(event, count)
+    @has_mouse = true
+  }
 
   fn follow_key(event: KeyEvent) {
     // The browser has these for Back and Forward.
@@ -56,8 +64,9 @@ view Cells(choice: Choice, row: Row, count: Int) {
     class="cells"
     role="presentation"
     on.click={open_cell()}
-    on.mousemove={@pointed = column_at(event, count)}
-    on.pointerdown={@pointed = column_at(event, count)}
+    on.pointermove={follow_mouse(event)}
+    on.pointerup={follow_mouse(event)}
+    on.pointerleave={@has_mouse = false}
   >
     // A branch or a machine collects every test's failures, so it takes more to stand out.
     <Marks row={row} count={count} strong_percent={if choice is :test(_) { 16 } else { 70 }}/>
@@ -67,6 +76,7 @@ view Cells(choice: Choice, row: Row, count: Int) {
       key={@jumps}
       id={@id}
       class="plain cursor"
+      class.under-mouse={@has_mouse}
       class.idle={not row.failed.any(cell => cell.place == @place)}
       aria-label={@tip}
       data-tip={@tip}
