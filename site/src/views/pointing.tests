@@ -1,6 +1,6 @@
 // What a finger or a mouse gets from a point of the grid or the chart.
 import random
-import test_tabs { BoundingBox, BrowserTab, css, open_blank_tab, wait }
+import test_tabs { BoundingBox, BrowserTab, css, open_blank_tab, open_tab, role, wait }
 
 with test_tabs
 
@@ -112,4 +112,33 @@ test "a tap at the edge of the screen isn't lost to the row beyond it" {
   tab.finger_down(name, 100.0, box.height - each(1.0, 1.5, 2.0))
   tab.finger_up()
   expect tab.texts(css(".chosen .name")) == ["search/facets"]
+}
+
+fn open_on_laptop(address: Str) -> BrowserTab {
+  tab = open_tab(address)
+  tab.resize(1440, 1000)
+  tab
+}
+
+fn tooltips(tab: BrowserTab) -> List<Text> {
+  wait(1s)
+  tab.texts(role(:tooltip))
+}
+
+fn rest_on_cell(tab: BrowserTab, label: Str, place: Int) {
+  (x, y) = middle(tab, label, place)
+  tab.point_at(cells(label), x, y)
+}
+
+test "the mouse reaches a cell that's under a tooltip" {
+  tab = open_on_laptop("/?history=2")
+  rest_on_cell(tab, "search/autocomplete", 24)
+  expect tooltips(tab)[0].starts_with("search/autocomplete, Sep 24: ")
+  rest_on_cell(tab, "search/reindex", 24)
+  expect tooltips(tab)
+    == ["search/reindex, Sep 24: failed 7 of 49 runs (unreliable test, bad machine)"]
+
+  tab.pointer_down()
+  tab.pointer_up()
+  expect take_evidence(tab) == ["search/reindex, Sep 24", "15 min lost on 5 commits"]
 }
