@@ -1,6 +1,9 @@
 // What a finger or a mouse gets from a point of the grid or the chart.
 import random
 import test_tabs { BoundingBox, BrowserTab, css, open_blank_tab, open_tab, role, wait }
+import ../model { Entry }
+import ../rules/cause { Cause }
+import ../rules/project { Test }
 
 with test_tabs
 
@@ -141,4 +144,48 @@ test "the mouse reaches a cell that's under a tooltip" {
   tab.pointer_down()
   tab.pointer_up()
   expect take_evidence(tab) == ["search/reindex, Sep 24", "15 min lost on 5 commits"]
+}
+
+// What the model says of a test's day in the first history, with only these causes showing.
+fn cell_tip(entries: [Entry], test: Test, day: Int, causes: [Cause] = Cause.all) -> Text {
+  heading = "{test.label()}, {model.date(day)}"
+  own = entries.filter(it => it.test == test and it.day == day)
+  if own.is_empty() { return "{heading}: passed" }
+
+  runs = model.commits().filter(it => it.day == day).flat_map(it => it.runs).size
+  shown = own.filter(it => causes.has(it.cause))
+  if shown.is_empty() {
+    return "{heading}: failed {own.size} of {runs} runs (another cause)"
+  }
+
+  found = causes.filter(cause => shown.any(it => it.cause == cause))
+  "{heading}: failed {shown.size} of {runs} runs ({found.map(it => it.label.lower_ascii()).join(", ")})"
+}
+
+fn bar_tip(entries: [Entry], day: Int, causes: [Cause] = Cause.all) -> Text {
+  own = entries.filter(it => it.day == day and causes.has(it.cause))
+  "{model.date(day)}: {model.cost_text(own)} lost"
+}
+
+test "wherever the mouse goes from a tooltip, it gets the cell or bar at that point" {
+  set_time_limit(120s)
+  entries = model.entries()
+  tests = model.groups(entries).flat_map(group => group)[..5]
+  var rng = random.new(each(0..2))
+  tab = open_on_laptop("/?history=2")
+  day_width = tab.bounding_box(css(".bars")).width / 112.0
+
+  // These days and rows are so close that each tooltip covers many of the others.
+  for _ in 0..25 {
+    day = 18 + rng.below(10)
+    x = day_width * (F64(day) + 0.05 + 0.9 * rng.float())
+    test = tests.get(rng.below(tests.size + 1)) else {
+      tab.point_at(css(".bars"), day_width * (F64(day) + 0.5), 130.0)
+      expect tooltips(tab) == [bar_tip(entries, day)]
+      continue
+    }
+
+    tab.point_at(cells(test.label()), x, 1.0 + 12.0 * rng.float())
+    expect tooltips(tab) == [cell_tip(entries, test, day)]
+  }
 }
