@@ -53,4 +53,4 @@ body { min-height: 100dvh; background: light-dark(#f3f5f7, #0d1114); }
 .dialog-heading button { flex: none; }
 
 /* A tooltip covers other cells of the grid, which the pointer still has to reach. */
-[role="tooltip"] { pointer-events: none; }
+.floating-panel:has(> [role="tooltip"]) { pointer-events: none; }

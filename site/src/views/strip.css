@@ -13,10 +13,9 @@ path { fill: var(--cause); }
 .strength-1 { fill-opacity: 0.45; }
 .strength-2 { fill-opacity: 0.72; }
 
-.cursor { position: absolute; top: 0; height: 100%; min-width: 0; min-height: 0; padding: 0; border: 0; border-radius: 1px; background: none; }
-.cursor span { position: absolute; inset: 0; }
-/* A browser aims a tap at a small button that's near it, or else at the next row, even off the screen. */
-.cursor:not(.under-mouse) { pointer-events: none; }
+/* A small button would draw the taps around it, so only its span, which is there for a mouse, can be hit. */
+.cursor { position: absolute; top: 0; height: 100%; min-width: 0; min-height: 0; padding: 0; border: 0; border-radius: 1px; background: none; pointer-events: none; }
+.cursor span { position: absolute; inset: 0; pointer-events: auto; }
 .cursor.idle { cursor: default; }
 .cells:hover .cursor { outline: 1.5px solid var(--foreground); }
 

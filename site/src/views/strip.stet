@@ -76,7 +76,6 @@ view Cells(choice: Choice, row: Row, count: Int) {
       key={@jumps}
       id={@id}
       class="plain cursor"
-      class.under-mouse={@has_mouse}
       class.idle={not row.failed.any(cell => cell.place == @place)}
       aria-label={@tip}
       data-tip={@tip}
@@ -84,7 +83,7 @@ view Cells(choice: Choice, row: Row, count: Int) {
       style.width="{words.share(1, count)}%"
       on.keydown={follow_key(event)}
     >
-      <span key={@place} data-tip={@tip}></span>
+      if @has_mouse { <span key={@place} data-tip={@tip}></span> }
     </button>
   </div>
 }
