@@ -189,3 +189,24 @@ test "wherever the mouse goes from a tooltip, it gets the cell or bar at that po
     expect tooltips(tab) == [cell_tip(entries, test, day)]
   }
 }
+
+// A tooltip may go away, but if it stays it has to be right.
+fn is_gone_or_says(tab: BrowserTab, right: Str) -> Bool { tooltips(tab).all(tip => tip == right) }
+
+test "after Back, a bar's tooltip doesn't keep its old minutes" {
+  tab = open_on_laptop("/?history=2")
+  tab.click(css(".tile.cause-breakage"))
+  tab.hover(css(".bar:nth-child(25)"))
+  expect tooltips(tab) == ["Sep 24: 361 min lost"]
+  tab.back()
+  expect is_gone_or_says(tab, "Sep 24: 524 min lost")
+}
+
+test "after Back, a cell's tooltip doesn't keep its old count" {
+  tab = open_on_laptop("/?history=2")
+  tab.click(css(".tile.cause-breakage"))
+  rest_on_cell(tab, "search/autocomplete", 21)
+  expect tooltips(tab) == ["search/autocomplete, Sep 21: failed 1 of 44 runs (real breakage)"]
+  tab.back()
+  expect tooltips(tab).all(tip => tip.contains("autocomplete, Sep 21: failed 8 of 44 runs"))
+}
