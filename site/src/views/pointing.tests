@@ -146,24 +146,20 @@ test "the mouse reaches a cell that's under a tooltip" {
   expect take_evidence(tab) == ["search/reindex, Sep 24", "15 min lost on 5 commits"]
 }
 
-// What the model says of a test's day in the first history, with only these causes showing.
-fn cell_tip(entries: [Entry], test: Test, day: Int, causes: [Cause] = Cause.all) -> Text {
+// What the model says of a test's day in the first history.
+fn cell_tip(entries: [Entry], test: Test, day: Int) -> Text {
   heading = "{test.label()}, {model.date(day)}"
   own = entries.filter(it => it.test == test and it.day == day)
   if own.is_empty() { return "{heading}: passed" }
 
   runs = model.commits().filter(it => it.day == day).flat_map(it => it.runs).size
-  shown = own.filter(it => causes.has(it.cause))
-  if shown.is_empty() {
-    return "{heading}: failed {own.size} of {runs} runs (another cause)"
-  }
-
-  found = causes.filter(cause => shown.any(it => it.cause == cause))
-  "{heading}: failed {shown.size} of {runs} runs ({found.map(it => it.label.lower_ascii()).join(", ")})"
+  causes = Cause.all.filter(cause => own.any(it => it.cause == cause))
+  listed = causes.map(cause => cause.label.lower_ascii()).join(", ")
+  "{heading}: failed {own.size} of {runs} runs ({listed})"
 }
 
-fn bar_tip(entries: [Entry], day: Int, causes: [Cause] = Cause.all) -> Text {
-  own = entries.filter(it => it.day == day and causes.has(it.cause))
+fn bar_tip(entries: [Entry], day: Int) -> Text {
+  own = entries.filter(it => it.day == day)
   "{model.date(day)}: {model.cost_text(own)} lost"
 }
 
@@ -209,4 +205,54 @@ test "after Back, a cell's tooltip doesn't keep its old count" {
   expect tooltips(tab) == ["search/autocomplete, Sep 21: failed 1 of 44 runs (real breakage)"]
   tab.back()
   expect tooltips(tab).all(tip => tip.contains("autocomplete, Sep 21: failed 8 of 44 runs"))
+}
+
+type Change = class | branch | dates | history
+
+// Opens the whole first history, and takes one step away from it.
+fn open_after(change: Change) -> BrowserTab {
+  tab = open_on_laptop("/?history=2")
+  match change {
+    :class => tab.click(css(".tile.cause-breakage"))
+    :branch => tab.click(css(".strip .name", text: "main"))
+    :dates => tab.type("Last day", "55")
+    :history => tab.click("New history")
+  }
+
+  tab.scroll_by(css("html"), 0.0, -2000.0)
+  tab
+}
+
+test "however the board changes under the mouse, a tooltip is of the board as it now is" {
+  set_time_limit(120s)
+  entries = model.entries()
+  (target, right) = each(
+    (css(".bars"), bar_tip(entries, 24)),
+    (
+      css(".section:first-child > div:first-of-type .strip:first-child .cells"),
+      cell_tip(entries, :autocomplete, 24),
+    ),
+  )
+
+  tab = open_after(each(Change.all))
+  day_width = tab.bounding_box(target).width / 112.0
+  tab.point_at(target, 24.4 * day_width, 7.0)
+  expect tooltips(tab).size == 1 and tooltips(tab) != [right]
+  tab.back()
+  expect is_gone_or_says(tab, right)
+  tab.point_at(target, 24.6 * day_width, 7.0)
+  expect is_gone_or_says(tab, right)
+
+  for day in [30.5, 24.5] { tab.point_at(target, day * day_width, 7.0) }
+  expect tooltips(tab) == [right]
+}
+
+test "however the board changes under the keyboard's cursor, it keeps the focus and no old tooltip" {
+  set_time_limit(120s)
+  cursor = css("#cursor-atlas")
+  tab = open_after(each(Change.all))
+  tab.press_in(cursor, "right")
+  expect tooltips(tab) == [tab.name_of(cursor)]
+  tab.back()
+  expect is_gone_or_says(tab, tab.name_of(cursor)) and tab.is_focused(cursor)
 }
