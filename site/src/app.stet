@@ -24,7 +24,8 @@ view Page() {
     </div>
     <TestTable/>
     <EvidenceSheet/>
-    <tooltips.Tooltips delay={100ms}/>
+    // A tooltip only reads its text as it appears, so it has to go when the board changes.
+    <tooltips.Tooltips key={(board.seed, board.filter)} delay={100ms}/>
   </main>
 }
 

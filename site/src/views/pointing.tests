@@ -256,3 +256,13 @@ test "however the board changes under the keyboard's cursor, it keeps the focus 
   tab.back()
   expect is_gone_or_says(tab, tab.name_of(cursor)) and tab.is_focused(cursor)
 }
+
+test "a mouse that hasn't moved since the dates changed opens the cell that's now under it" {
+  tab = open_after(:dates)
+  row = cells("search/autocomplete")
+  tab.point_at(row, tab.bounding_box(row).width * 24.5 / 112.0, 7.0)
+  tab.back()
+  tab.pointer_down()
+  tab.pointer_up()
+  expect take_evidence(tab).first() == "search/autocomplete, Sep 24"
+}
