@@ -1,4 +1,4 @@
-import test_tabs { css, open_blank_tab, open_tab }
+import test_tabs { BrowserTab, css, open_blank_tab, open_tab }
 import ../model
 import ../rules/ledger { Ledger }
 import ../rules/project { Test }
@@ -94,4 +94,27 @@ test "a finger can open a cell too" with test_tabs {
   tab.visit("/?only=upload&days={day - 5}-{day + 5}")
   tab.tap(cells)
   expect tab.texts(css("dialog h2")) == ["media/upload, {model.date(day)}"]
+}
+
+// Opens a row's last cell, and reads what's said of bad machines on one of its commits.
+fn blame_in_last_cell(tab: BrowserTab, row: Str, hash: Str) -> List<Text> {
+  cells = css("[aria-label='{row} runs'] .cells")
+  tab.point_at(cells, tab.bounding_box(cells).width - 2.0, 5.0)
+  tab.pointer_down()
+  tab.pointer_up()
+  place = tab.texts(css("dialog code")).find(hash) else panic("not in the evidence")
+  tab.texts(css("dialog .exhibit:nth-of-type({place + 1}) .verdict.cause-bad_machine"))
+}
+
+test "the evidence names both bad machines on a commit, or just the one in question"
+    with test_tabs {
+  tab = open_tab("/?history=0&days=0-44&only=one_click")
+  expect blame_in_last_cell(tab, "feat/one-click", "68904f6") == [
+    "Bad machine: birch and delta were having a bad day, and another machine passed what each failed.",
+  ]
+  expect tab.has_text(css("dialog hgroup"), "130 min lost on 3 commits.")
+
+  tab.click("Close")
+  expect blame_in_last_cell(tab, "delta", "68904f6")
+    == ["Bad machine: delta was having a bad day, and another machine passed what it failed."]
 }
