@@ -68,7 +68,7 @@ pub view ExhibitCard(exhibit: Exhibit) {
     for cause, failures in exhibit.asked.group_by(failure => failure.cause) {
       <p class="verdict cause-{cause.name}">
         <CauseIcon cause={cause}/>
-        <span><strong>"{cause.label}: "</strong>{reason(failures[0], @commit)}</span>
+        <span><strong>"{cause.label}: "</strong>{reason(failures, @commit)}</span>
       </p>
     }
   </article>
@@ -93,7 +93,9 @@ view RunStep(exhibit: Exhibit, attempt: Int, run: Run) {
   </li>
 }
 
-fn reason(failure: Failure, commit: Commit) -> Text {
+// `failures` are all of one class, and in the order of their runs.
+fn reason(failures: [Failure], commit: Commit) -> Text {
+  failure = failures[0]
   match failure.cause {
     :unreliable => "the same code both failed and passed."
     :bad_machine =>

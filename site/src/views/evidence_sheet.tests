@@ -1,7 +1,7 @@
 import test_tabs { BrowserTab, css, open_blank_tab, open_tab }
 import ../model
 import ../rules/ledger { Ledger }
-import ../rules/project { Test }
+import ../rules/project { Machine, Test }
 import ../rules/samples
 
 test "each verdict gives its own reason" {
@@ -13,7 +13,25 @@ test "each verdict gives its own reason" {
     (samples.flipped(:birch, Test.all), "birch was having a bad day"),
   ]
   for (commit, expected) in cases {
-    expect reason(Ledger(List.filled(3, commit)).failures[0], commit).starts_with(expected)
+    expect reason(Ledger(List.filled(3, commit)).failures[..1], commit).starts_with(expected)
+  }
+}
+
+test "a reason names just the machines behind its failures, once each, in the order of their runs" (
+  ran: List<Machine>,
+  hidden: Machine,
+) {
+  // Each of these machines fails every test on three commits, which ember then passes.
+  sick = ran.filter(machine => machine != :ember).first_items(6)
+  runs = sick.map(machine => samples.run(machine, Test.all)) + [samples.run(:ember, [])]
+  ledger = Ledger(List.filled(3, samples.commit(runs)))
+  expected = Set.of(sick.filter(machine => machine != hidden)).keys()
+
+  found = exhibits(ledger.failures.filter(it => it.machine != hidden), ledger)
+  expect found.is_empty() == expected.is_empty()
+  for exhibit in found {
+    said = reason(exhibit.asked, exhibit.commit).replace(",", "").split(' ').list()
+    expect said.filter_map(word => Machine.from_name(word)) == expected
   }
 }
 
