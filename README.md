@@ -92,6 +92,8 @@ bug is live on Dec 20, so "Broken as of Dec 20" was always one of those. The fig
 - **Click a failed cell,** or **Evidence**, to see every run of those commits and why each verdict
   was reached. In the grid, the left and right arrows and Enter do the same, and with Shift the
   arrows stop at every cell. A tap on the grid does just what a mouse click at that point does.
+  The reason for "Bad machine" names each machine behind the failures in question once, in the order
+  of their runs.
 - **Rest the mouse on a cell or a bar** for its tooltip. The mouse passes through a tooltip to the
   cells under it, and a tooltip goes when the history or the filters change.
 - **New history** invents another, and **Answer key** reveals the faults that were planted in it.

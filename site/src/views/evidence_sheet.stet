@@ -1,5 +1,6 @@
 // A drawer that shows every run of the commits behind a cell or a problem.
 import icons { Icon }
+import locale
 import router
 import widgets/dialog
 import ../board
@@ -95,12 +96,15 @@ view RunStep(exhibit: Exhibit, attempt: Int, run: Run) {
 
 // `failures` are all of one class, and in the order of their runs.
 fn reason(failures: [Failure], commit: Commit) -> Text {
-  failure = failures[0]
-  match failure.cause {
+  match failures[0].cause {
     :unreliable => "the same code both failed and passed."
-    :bad_machine =>
-      "{failure.machine.name} was having a bad day, and another machine passed what it failed."
+    :bad_machine => blame(Set.of(failures.map(failure => Text(failure.machine.name))).keys())
     :breakage if commit.runs.size == 1 => "nobody reran this commit, so the failure stands."
     :breakage => "it failed {commit.runs.size} times out of {commit.runs.size}."
   }
+}
+
+fn blame(machines: [Text]) -> Text {
+  (verb, subject) = if machines.size == 1 { ("was", "it") } else { ("were", "each") }
+  "{locale.list(machines)} {verb} having a bad day, and another machine passed what {subject} failed."
 }

@@ -1,10 +1,11 @@
+import messages
 import test_tabs { BrowserTab, css, open_blank_tab, open_tab }
 import ../model
 import ../rules/ledger { Ledger }
 import ../rules/project { Machine, Test }
 import ../rules/samples
 
-test "each verdict gives its own reason" {
+test "each verdict gives its own reason" with Intl = messages.English {} {
   failing = samples.run(:birch, [:login])
   cases: List<(Commit, Text)> = [
     (samples.flipped(:birch, [:login]), "the same code both failed and passed."),
@@ -20,7 +21,7 @@ test "each verdict gives its own reason" {
 test "a reason names just the machines behind its failures, once each, in the order of their runs" (
   ran: List<Machine>,
   hidden: Machine,
-) {
+) with Intl = messages.English {} {
   // Each of these machines fails every test on three commits, which ember then passes.
   sick = ran.filter(machine => machine != :ember).first_items(6)
   runs = sick.map(machine => samples.run(machine, Test.all)) + [samples.run(:ember, [])]
