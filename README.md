@@ -38,6 +38,14 @@ The figures are from the answer keys of histories 0 to 9,999.
 6. **Only reruns are lost time.** The wait for a bug to be fixed isn't, so a breakage that nobody
    reran costs nothing, and ranks last by cost.
 
+The owner has accepted these limits too:
+
+- Old commits count toward the three below which a problem can be too rare to judge.
+- Two bugs at once can join unrelated tests into one group.
+- With a class chosen, a cell counts the runs that failed for that class, or for the other causes if
+  it has none.
+- The chart isn't made for paper or forced colors.
+
 ## What's still going on
 
 Each problem has a status as of the end of the last chosen day. It's judged from all runs up to then,
@@ -166,6 +174,8 @@ These are only tested too:
   them with that model.
 - The counts of runs and commits, a problem's range of dates, the order of the grid's groups, the
   evidence and the table of tests.
+- Which cell or bar a finger or the mouse gets, and its tooltip. Touch has only been tried in
+  Chromium's emulation, and not on a real phone.
 - Exactly which filter and order a click or an address gives, and that ticks and folds are kept.
 - That problems which tie on recent minutes stay in order of cost.
 - That the second saving is worked out from just the ongoing ticks and the recent days. Each of its

@@ -1,5 +1,8 @@
 # Reviews
 
+The bugs below have since been fixed, and the owner has answered the questions. README.md says what
+holds today.
+
 ## 2027-01-08, second review, at 32d86ea
 
 **Three bugs, all in pointing at the grid or the chart.** No wrong class, group or total was found.
