@@ -9,7 +9,8 @@ pub view ExactTaps(children: view()) {
 
   fn listen(element: HTMLElement) {
     document.on_pointerdown(press => {
-      @touched = if press.pointer_type == "mouse" { none } else { (press.client_x, press.client_y) }
+      is_touch = press.pointer_type is "touch" | "pen"
+      @touched = if is_touch { (press.client_x, press.client_y) } else { none }
     }, capture: true)
 
     element.on_click(click => {
