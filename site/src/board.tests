@@ -2,6 +2,7 @@
 import random
 import test_tabs { BrowserTab, css, open_tab }
 import ./model { Entry }
+import ./page_helpers { in_problem }
 import ./rules/cause { Cause }
 import ./rules/history { Commit }
 import ./rules/project { Branch, Machine, Test }
@@ -224,7 +225,7 @@ fn Expected.follow(edit self, tab: BrowserTab, step: Step) {
     }
     :click_problem(_) | :tick_problem(_) if ranked.is_empty() => return
     :click_problem(number) => {
-      tab.click(css(".problem:has([aria-label='Fix problem {number % ranked.size + 1}']) .title"))
+      tab.click(in_problem(number % ranked.size + 1, ".title"))
       @single_out(ranked[number % ranked.size])
     }
     :tick_problem(number) => {

@@ -254,6 +254,23 @@ pub fn date(day: Int) -> Text {
   "{month} {day - start + 1}"
 }
 
+// The tooltip of a test's day in the first history, whose entries are `all`.
+pub fn cell_tip(all: [Entry], test: Test, day: Int) -> Text {
+  heading = "{test.label()}, {date(day)}"
+  own = all.filter(it => it.test == test and it.day == day)
+  if own.is_empty() { return "{heading}: passed" }
+
+  runs = commits().filter(it => it.day == day).flat_map(it => it.runs).size
+  causes = Cause.all.filter(cause => own.any(it => it.cause == cause))
+  labels = causes.map(cause => cause.label.lower_ascii()).join(", ")
+  "{heading}: failed {own.size} of {runs} runs ({labels})"
+}
+
+// The tooltip of a day's bar, when these entries are showing.
+pub fn bar_tip(shown: [Entry], day: Int) -> Text {
+  "{date(day)}: {cost_text(shown.filter(it => it.day == day))} lost"
+}
+
 // Reads a figure such as "1,234 min".
 pub fn number_in(text: Str) -> Int {
   text.replace(",", "").cut(' ').0.to_int() else panic("not a number")

@@ -20,7 +20,7 @@ test "each day's bar is as tall as its minutes, by cause and by activity" {
   for day in 7..112 by 3 {
     own = entries.filter(it => it.day == day)
     expect tab.attribute(css(".bar:nth-child({day - 6})"), "data-tip")
-      == "{model.date(day)}: {model.cost_text(own)} lost"
+      == model.bar_tip(entries, day)
     for cause in Cause.all {
       expect drawn_minutes(tab, day - 7, "cause-{cause.name}")
         == model.cost(own.filter(it => it.cause == cause))

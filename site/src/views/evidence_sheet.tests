@@ -1,6 +1,7 @@
 import messages
-import test_tabs { BrowserTab, css, open_blank_tab, open_tab }
+import test_tabs { BrowserTab, css, open_tab }
 import ../model
+import ../page_helpers { cells, click_here, open_with_touch, point_at_column }
 import ../rules/ledger { Ledger }
 import ../rules/project { Machine, Test }
 import ../rules/samples
@@ -88,11 +89,9 @@ test "a failed cell opens its own evidence, and a green one opens nothing" with 
 
 test "a mouse can open a cell too" with test_tabs {
   day = model.entries().filter(it => it.test == :upload)[0].day
-  cells = css("[aria-label='media/upload runs'] .cells")
   tab = open_tab("/?only=upload")
-  tab.point_at(cells, tab.bounding_box(cells).width * (F64(day) + 0.5) / 112.0, 5.0)
-  tab.pointer_down()
-  tab.pointer_up()
+  point_at_column(tab, cells("media/upload"), day)
+  click_here(tab)
   expect tab.texts(css("dialog h2")) == ["media/upload, {model.date(day)}"]
 }
 
@@ -107,20 +106,15 @@ test "going Back to another history closes the evidence" with test_tabs {
 
 test "a finger can open a cell too" with test_tabs {
   day = model.entries().filter(it => it.test == :upload)[0].day
-  cells = css("[aria-label='media/upload runs'] .cells")
-  tab = open_blank_tab()
-  tab.add_touch_screen()
-  tab.visit("/?only=upload&days={day - 5}-{day + 5}")
-  tab.tap(cells)
+  tab = open_with_touch("/?only=upload&days={day - 5}-{day + 5}")
+  tab.tap(cells("media/upload"))
   expect tab.texts(css("dialog h2")) == ["media/upload, {model.date(day)}"]
 }
 
 // Opens a row's last cell, and reads what's said of bad machines on one of its commits.
 fn blame_in_last_cell(tab: BrowserTab, row: Str, hash: Str) -> List<Text> {
-  cells = css("[aria-label='{row} runs'] .cells")
-  tab.point_at(cells, tab.bounding_box(cells).width - 2.0, 5.0)
-  tab.pointer_down()
-  tab.pointer_up()
+  tab.point_at(cells(row), tab.bounding_box(cells(row)).width - 2.0, 5.0)
+  click_here(tab)
   place = tab.texts(css("dialog code")).find(hash) else panic("not in the evidence")
   tab.texts(css("dialog .exhibit:nth-of-type({place + 1}) .verdict.cause-bad_machine"))
 }

@@ -1,13 +1,9 @@
 // The list's statuses, sections and order, in cases that the owner worked out.
-import test_tabs { BrowserTab, css, open_blank_tab, open_tab }
+import test_tabs { BrowserTab, css, open_tab }
 import ../model
+import ../page_helpers { middle, open_with_touch, row }
 
 with test_tabs
-
-// The title, minutes and status of the problem with this number.
-fn row(tab: BrowserTab, number: Int, parts: Str = ".title, strong, .standing") -> List<Text> {
-  tab.texts(css(".problem:has([aria-label='Fix problem {number}']) :is({parts})"))
-}
 
 fn headings(tab: BrowserTab) -> List<Text> { tab.texts(css(".by-status h3")) }
 
@@ -280,15 +276,12 @@ test "on a phone, no heading and nothing ongoing is off to the side" {
 test "on a phone, the builds stay put during a drag, while the list above them grows and shrinks" {
   set_time_limit(120s)
   brush = css(".timeline .brush")
-  tab = open_blank_tab()
-  tab.add_touch_screen()
-  tab.visit("/?history=2")
-  tab.resize(360, 800)
+  tab = open_with_touch("/?history=2", width: 360)
   if each(false, true) { tab.tap("Fix problem 1") }
   tab.finger_down(brush, 1.0, 10.0)
   for day in [105, 92, 93, 25, 26, 3] {
     top = tab.bounding_box(css(".builds")).y
-    tab.finger_move(brush, tab.bounding_box(brush).width * (F64(day) + 0.5) / 112.0, 10.0)
+    tab.finger_move(brush, middle(tab, brush, day).0, 10.0)
     expect tab.texts(css(".as-of")) == ["as of {model.date(day)}"]
 
     // The page scrolls by whole pixels, and the rows' heights aren't whole.

@@ -1,30 +1,13 @@
 // What a finger or a mouse gets from a point of the grid or the chart.
 import random
-import test_tabs { BoundingBox, BrowserTab, css, open_blank_tab, open_tab, role, wait }
-import ../model { Entry }
-import ../rules/cause { Cause }
-import ../rules/project { Test }
+import test_tabs { BoundingBox, BrowserTab, css, open_tab, wait }
+import ../model
+import ../page_helpers { cells, click_here, middle, open_with_touch, point_at_column, tooltips }
 
 with test_tabs
 
-fn open_with_touch(address: Str, width: Int, height: Int) -> BrowserTab {
-  tab = open_blank_tab()
-  tab.add_touch_screen()
-  tab.resize(width, height)
-  tab.visit(address)
-  tab
-}
-
-fn cells(label: Str) -> Text { css("[aria-label='{label} runs'] .cells") }
-
-// The middle of a column, from the top left corner of its row's cells.
-fn middle(tab: BrowserTab, label: Str, place: Int) -> (F64, F64) {
-  box = tab.bounding_box(cells(label))
-  (box.width * (F64(place) + 0.5) / F64(tab.count(css(".bar"))), box.height / 2.0)
-}
-
 fn tap_cell(tab: BrowserTab, label: Str, place: Int) {
-  (x, y) = middle(tab, label, place)
+  (x, y) = middle(tab, cells(label), place, count: tab.count(css(".bar")))
   tab.finger_down(cells(label), x, y)
   tab.finger_up()
 }
@@ -39,7 +22,7 @@ fn take_evidence(tab: BrowserTab) -> List<Text> {
 test "a tap beside the last one opens its own cell, on a phone and on a tablet" {
   set_time_limit(120s)
   (width, height) = each((390, 800), (820, 1180))
-  tab = open_with_touch("/?history=2&days=0-27", width, height)
+  tab = open_with_touch("/?history=2&days=0-27", width: width, height: height)
   address = tab.address()
   tap_cell(tab, "db/migrations", 22)
   expect take_evidence(tab) == ["db/migrations, Sep 22", "5 min lost on 1 commit"]
@@ -50,7 +33,7 @@ test "a tap beside the last one opens its own cell, on a phone and on a tablet" 
 
 test "taps open cells that are far narrower than a finger, even at the start of a row" {
   set_time_limit(120s)
-  tab = open_with_touch("/?history=2", 390, 800)
+  tab = open_with_touch("/?history=2", width: 390, height: 800)
   tap_cell(tab, "chore/upgrades", 1)
   expect take_evidence(tab) == ["chore/upgrades, Sep 1", "24 min lost on 1 commit"]
   tap_cell(tab, "db/migrations", 22)
@@ -85,7 +68,11 @@ fn clusters(box: BoundingBox, count: Int, seed: Int) -> List<(F64, F64)> {
 test "a tap anywhere among the rows does what a click there does, whatever was tapped before" {
   set_time_limit(120s)
   (days, width) = each(("21-25", 390), ("14-27", 820), ("24-24", 390), ("0-111", 820))
-  tab = open_with_touch("/?history=2&days={days}&only=autocomplete.facets.reindex", width, 1400)
+  tab = open_with_touch(
+    "/?history=2&days={days}&only=autocomplete.facets.reindex",
+    width: width,
+    height: 1400,
+  )
   start = tab.address()
   rows = css(".run-grid .group")
   points = clusters(tab.bounding_box(rows), 6, width)
@@ -98,8 +85,7 @@ test "a tap anywhere among the rows does what a click there does, whatever was t
 
   for index, (x, y) in points {
     tab.point_at(rows, x, y)
-    tab.pointer_down()
-    tab.pointer_up()
+    click_here(tab)
     expect tapped[index] == take_outcome(tab, start)
   }
 
@@ -109,7 +95,7 @@ test "a tap anywhere among the rows does what a click there does, whatever was t
 test "a tap at the edge of the screen isn't lost to the row beyond it" {
   set_time_limit(120s)
   name = css(".strip .name", text: "search/facets")
-  tab = open_with_touch("/?history=2", 390, 800)
+  tab = open_with_touch("/?history=2", width: 390, height: 800)
   box = tab.bounding_box(name)
   tab.resize(390, (box.y + box.height).floor().to_int_clamped(0, 9999))
   tab.finger_down(name, 100.0, box.height - each(1.0, 1.5, 2.0))
@@ -123,44 +109,16 @@ fn open_on_laptop(address: Str) -> BrowserTab {
   tab
 }
 
-fn tooltips(tab: BrowserTab) -> List<Text> {
-  wait(1s)
-  tab.texts(role(:tooltip))
-}
-
-fn rest_on_cell(tab: BrowserTab, label: Str, place: Int) {
-  (x, y) = middle(tab, label, place)
-  tab.point_at(cells(label), x, y)
-}
-
 test "the mouse reaches a cell that's under a tooltip" {
   tab = open_on_laptop("/?history=2")
-  rest_on_cell(tab, "search/autocomplete", 24)
+  point_at_column(tab, cells("search/autocomplete"), 24)
   expect tooltips(tab)[0].starts_with("search/autocomplete, Sep 24: ")
-  rest_on_cell(tab, "search/reindex", 24)
+  point_at_column(tab, cells("search/reindex"), 24)
   expect tooltips(tab)
     == ["search/reindex, Sep 24: failed 7 of 49 runs (unreliable test, bad machine)"]
 
-  tab.pointer_down()
-  tab.pointer_up()
+  click_here(tab)
   expect take_evidence(tab) == ["search/reindex, Sep 24", "15 min lost on 5 commits"]
-}
-
-// What the model says of a test's day in the first history.
-fn cell_tip(entries: [Entry], test: Test, day: Int) -> Text {
-  heading = "{test.label()}, {model.date(day)}"
-  own = entries.filter(it => it.test == test and it.day == day)
-  if own.is_empty() { return "{heading}: passed" }
-
-  runs = model.commits().filter(it => it.day == day).flat_map(it => it.runs).size
-  causes = Cause.all.filter(cause => own.any(it => it.cause == cause))
-  listed = causes.map(cause => cause.label.lower_ascii()).join(", ")
-  "{heading}: failed {own.size} of {runs} runs ({listed})"
-}
-
-fn bar_tip(entries: [Entry], day: Int) -> Text {
-  own = entries.filter(it => it.day == day)
-  "{model.date(day)}: {model.cost_text(own)} lost"
 }
 
 test "wherever the mouse goes from a tooltip, it gets the cell or bar at that point" {
@@ -169,20 +127,21 @@ test "wherever the mouse goes from a tooltip, it gets the cell or bar at that po
   tests = model.groups(entries).flat_map(group => group)[..5]
   var rng = random.new(each(0..2))
   tab = open_on_laptop("/?history=2")
-  day_width = tab.bounding_box(css(".bars")).width / 112.0
+  bars = css(".bars")
+  day_width = tab.bounding_box(bars).width / 112.0
 
   // These days and rows are so close that each tooltip covers many of the others.
   for _ in 0..25 {
     day = 18 + rng.below(10)
     x = day_width * (F64(day) + 0.05 + 0.9 * rng.float())
     test = tests.get(rng.below(tests.size + 1)) else {
-      tab.point_at(css(".bars"), day_width * (F64(day) + 0.5), 130.0)
-      expect tooltips(tab) == [bar_tip(entries, day)]
+      tab.point_at(bars, middle(tab, bars, day).0, 130.0)
+      expect tooltips(tab) == [model.bar_tip(entries, day)]
       continue
     }
 
     tab.point_at(cells(test.label()), x, 1.0 + 12.0 * rng.float())
-    expect tooltips(tab) == [cell_tip(entries, test, day)]
+    expect tooltips(tab) == [model.cell_tip(entries, test, day)]
   }
 }
 
@@ -201,7 +160,7 @@ test "after Back, a bar's tooltip doesn't keep its old minutes" {
 test "after Back, a cell's tooltip doesn't keep its old count" {
   tab = open_on_laptop("/?history=2")
   tab.click(css(".tile.cause-breakage"))
-  rest_on_cell(tab, "search/autocomplete", 21)
+  point_at_column(tab, cells("search/autocomplete"), 21)
   expect tooltips(tab) == ["search/autocomplete, Sep 21: failed 1 of 44 runs (real breakage)"]
   tab.back()
   expect tooltips(tab).all(tip => tip.contains("autocomplete, Sep 21: failed 8 of 44 runs"))
@@ -227,10 +186,10 @@ test "however the board changes under the mouse, a tooltip is of the board as it
   set_time_limit(120s)
   entries = model.entries()
   (target, right) = each(
-    (css(".bars"), bar_tip(entries, 24)),
+    (css(".bars"), model.bar_tip(entries, 24)),
     (
       css(".section:first-child > div:first-of-type .strip:first-child .cells"),
-      cell_tip(entries, :autocomplete, 24),
+      model.cell_tip(entries, :autocomplete, 24),
     ),
   )
 
@@ -243,7 +202,7 @@ test "however the board changes under the mouse, a tooltip is of the board as it
   tab.point_at(target, 24.6 * day_width, 7.0)
   expect is_gone_or_says(tab, right)
 
-  for day in [30.5, 24.5] { tab.point_at(target, day * day_width, 7.0) }
+  for day in [30, 24] { point_at_column(tab, target, day) }
   expect tooltips(tab) == [right]
 }
 
@@ -259,10 +218,10 @@ test "however the board changes under the keyboard's cursor, it keeps the focus 
 
 test "a mouse that hasn't moved since the dates changed opens the cell that's now under it" {
   tab = open_after(:dates)
-  row = cells("search/autocomplete")
-  tab.point_at(row, tab.bounding_box(row).width * 24.5 / 112.0, 7.0)
+
+  // This is where Sep 24 will be, once all the dates are showing again.
+  point_at_column(tab, cells("search/autocomplete"), 24)
   tab.back()
-  tab.pointer_down()
-  tab.pointer_up()
+  click_here(tab)
   expect take_evidence(tab).first() == "search/autocomplete, Sep 24"
 }

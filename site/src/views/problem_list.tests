@@ -1,5 +1,6 @@
 import test_tabs { BrowserTab, css, open_tab }
 import ../model
+import ../page_helpers { in_problem, row }
 
 with test_tabs
 
@@ -36,7 +37,7 @@ test "clicking a problem leaves just its minutes on the board" {
   tab = open_tab("/?days=0-90&only=main&order=cost")
   tab.click(css(".more"))
   for place, minutes in tab.texts(css(".problem strong")).first_items(12) {
-    tab.click(css(".problem:nth-child({place + 1}) .title"))
+    tab.click(in_problem(place + 1, ".title"))
     expect tab.texts(css(".total strong, .problem strong")) == [minutes, minutes]
     expect tab.is_visible("Costliest commit") and tab.count(css(".exhibit")) == 1
     tab.click("Show all problems")
@@ -68,12 +69,10 @@ test "a short list ends with the commit that cost most" {
 }
 
 // A problem's title, its minutes, its commits and dates, and where it broke.
-fn row(tab: BrowserTab, number: Int) -> List<Text> {
-  tab.texts(css(".problem:nth-child({number}) :is(.title, strong, .reach, .origin)"))
-}
+const with_commits = ".title, strong, .reach, .origin"
 
-// The number of the real breakage with this title, which an unreliable test may have too.
-fn number_of(tab: BrowserTab, title: Str) -> Int {
+// The rank of the real breakage with this title, which an unreliable test may have too.
+fn rank_of(tab: BrowserTab, title: Str) -> Int {
   place = tab.texts(css(".problem.cause-breakage .title")).find(title) else panic("not listed")
   model.number_in(tab.texts(css(".problem.cause-breakage .rank"))[place])
 }
@@ -81,11 +80,11 @@ fn number_of(tab: BrowserTab, title: Str) -> Int {
 test "two bugs that overlap on one branch are two problems, each with its own Fix" {
   tab = open_tab("/?history=11&order=cost")
   tab.click(css(".more"))
-  prices = number_of(tab, "3 cart and checkout tests on feat/new-search")
-  header = number_of(tab, "orders/export_csv on feat/new-search")
-  expect row(tab, prices)[1..]
+  prices = rank_of(tab, "3 cart and checkout tests on feat/new-search")
+  header = rank_of(tab, "orders/export_csv on feat/new-search")
+  expect row(tab, prices, with_commits)[1..]
     == ["413 min", "12 commits, Nov 30 – Dec 3", "Broke at ccc4f64, passed again at 8225dce"]
-  expect row(tab, header)[1..]
+  expect row(tab, header, with_commits)[1..]
     == ["64 min", "8 commits, Dec 2 – Dec 3", "Broke at 0e80e07, passed again at 8225dce"]
 
   for (number, saved) in [(prices, "209 min"), (header, "0 min")] {
@@ -104,18 +103,19 @@ test "a bug's dates leave out a lone failure from ten weeks before" {
   tab.click(css(".more"))
   expect tab.count(css(".problem")) == 33
   expect tab.texts(css(".tile strong")) == ["16,061 min", "11,057 min", "3,413 min", "1,591 min"]
-  expect row(tab, 8) == [
+  expect row(tab, 8, with_commits) == [
     "auth/reset_password on main",
     "575 min",
     "19 commits, Nov 30 – Dec 2",
     "Broke at c354438, passed again at 78adddd",
   ]
-  expect row(tab, number_of(tab, "auth/reset_password"))[1..]
+  expect row(tab, rank_of(tab, "auth/reset_password"), with_commits)[1..]
     == ["0 min", "1 commit, Sep 21", "Isolated commits"]
 }
 
 test "a filter doesn't change where a bug began or ended" {
-  expect row(open_tab("/?history=2&days=92-92&only=delta&order=cost"), 2) == [
+  tab = open_tab("/?history=2&days=92-92&only=delta&order=cost")
+  expect row(tab, 2, with_commits) == [
     "auth/reset_password on main",
     "16 min",
     "2 commits, Dec 1",
@@ -126,8 +126,9 @@ test "a filter doesn't change where a bug began or ended" {
 test "ticking a stretch leaves its test's isolated commits unticked, even after a reload" {
   tab = open_tab("/?history=2&order=cost")
   tab.click(css(".more"))
-  expect row(tab, 13)[..2] == ["ui/date_picker on release", "379 min"]
-  expect row(tab, 18) == ["ui/date_picker", "21 min", "1 commit, Nov 1", "Isolated commits"]
+  expect row(tab, 13, with_commits)[..2] == ["ui/date_picker on release", "379 min"]
+  expect row(tab, 18, with_commits)
+    == ["ui/date_picker", "21 min", "1 commit, Nov 1", "Isolated commits"]
 
   tab.click("Fix problem 13")
   for _ in 0..2 {
@@ -147,8 +148,8 @@ test "clicking a stretch chooses its class and its tests, but not its branch or 
 
 test "with one test chosen, a problem still names all that its Fix covers" {
   tab = open_tab("/?history=2&only=facets")
-  expect row(tab, 1)[..2] == ["3 search tests", "1,349 min"]
-  expect row(tab, 1)[2].starts_with("190 commits, ")
+  expect row(tab, 1, with_commits)[..2] == ["3 search tests", "1,349 min"]
+  expect row(tab, 1, with_commits)[2].starts_with("190 commits, ")
   expect tab.texts(css(".problem:first-child .members"))
     == ["autocomplete (hidden) + facets + reindex (hidden)"]
 

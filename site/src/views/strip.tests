@@ -1,6 +1,7 @@
 import random
-import test_tabs { BrowserTab, css, open_tab, role, wait }
+import test_tabs { BrowserTab, css, open_tab }
 import ../model
+import ../page_helpers { cells, point_at_column, tooltips }
 import ../rules/cause { Cause }
 import ../rules/project { Branch, Machine }
 
@@ -11,11 +12,6 @@ const facets = "[aria-label='search/facets runs']"
 fn has_mark(tab: BrowserTab, path: Str, place: Int) -> Bool {
   target = css("{facets} {path}")
   tab.count(target) == 1 and (tab.attribute(target, "d") else "").contains("M{place}.")
-}
-
-fn point_at_day(tab: BrowserTab, label: Str, day: Int) {
-  cells = css("[aria-label='{label} runs'] .cells")
-  tab.point_at(cells, tab.bounding_box(cells).width * (F64(day) + 0.5) / 112.0, 5.0)
 }
 
 test "a day is green, or has the color of each cause that the test failed for" {
@@ -33,28 +29,22 @@ test "a day is green, or has the color of each cause that the test failed for" {
 
 test "the arrow keys go from failure to failure, and describe each" {
   entries = model.entries().filter(it => it.test == :facets and 0 < it.day < 28)
-  commits = model.commits()
   cursor = css("{facets} .cursor")
   tab = open_tab("/")
   tab.focus(cursor)
-  for day, own in entries.group_by(it => it.day) {
+  for day in Set.of(entries.map(it => it.day)) {
     tab.press("right")
-    runs = commits.filter(it => it.day == day).flat_map(it => it.runs).size
-    causes = Cause.all.filter(cause => own.any(it => it.cause == cause))
-    listed = causes.map(cause => cause.label.lower_ascii()).join(", ")
-    expect tab.name_of(cursor)
-      == "search/facets, {model.date(day)}: failed {own.size} of {runs} runs ({listed})"
+    expect tab.name_of(cursor) == model.cell_tip(entries, :facets, day)
   }
 }
 
 test "pointing at a cell describes it, even after the grid has shrunk" {
-  cells = css("[aria-label='shipping/labels runs'] .cells")
+  labels = cells("shipping/labels")
   tab = open_tab("/?only=labels")
-  width = tab.bounding_box(cells).width
-  tab.point_at(cells, width - 3.0, 5.0)
-  tab.point_at(cells, width - 2.0, 6.0)
-  wait(1s)
-  expect tab.texts(role(:tooltip)) == ["shipping/labels, Dec 20: passed"]
+  width = tab.bounding_box(labels).width
+  tab.point_at(labels, width - 3.0, 5.0)
+  tab.point_at(labels, width - 2.0, 6.0)
+  expect tooltips(tab) == ["shipping/labels, Dec 20: passed"]
 
   tab.type("Last day", "9")
   expect tab.is_visible("shipping/labels, Sep 9: passed")
@@ -94,7 +84,7 @@ test "the arrow keys still work after the mouse is nudged" {
   cursor = css("#cursor-upload")
   tab = open_tab("/?only=upload")
   tab.focus(cursor)
-  point_at_day(tab, "media/upload", 10)
+  point_at_column(tab, cells("media/upload"), 10)
   tab.press("right")
   expect tab.name_of(cursor).starts_with("media/upload, Sep 21: failed")
 }
@@ -118,9 +108,9 @@ test "the cursor keeps the focus and its place through any mix of mouse and keys
       }
       2 => {
         day = rng.below(112)
-        point_at_day(tab, "media/upload", day)
+        point_at_column(tab, cells("media/upload"), day)
       }
-      else => point_at_day(tab, "atlas", rng.below(112))
+      else => point_at_column(tab, cells("atlas"), rng.below(112))
     }
 
     expect tab.is_focused(cursor)

@@ -1,20 +1,16 @@
-import test_tabs { BrowserTab, css, open_blank_tab, open_tab }
+import test_tabs { BrowserTab, css, open_tab }
 import ../model
+import ../page_helpers { middle, open_with_touch, point_at_column }
 
 with test_tabs
 
 const timeline = ".timeline .brush"
 const chart = ".chart .brush"
 
-fn point_at_column(tab: BrowserTab, brush: Str, column: Int, count: Int = 112) {
-  width = tab.bounding_box(css(brush)).width
-  tab.point_at(css(brush), width * (F64(column) + 0.5) / F64(count), 10.0)
-}
-
 fn start_drag(tab: BrowserTab, brush: Str, from: Int, to: Int, count: Int = 112) {
-  point_at_column(tab, brush, from, count)
+  point_at_column(tab, css(brush), from, count: count)
   tab.pointer_down()
-  point_at_column(tab, brush, to, count)
+  point_at_column(tab, css(brush), to, count: count)
 }
 
 // What a screen reader gives as the two sliders' values.
@@ -34,9 +30,9 @@ test "the board follows a drag in either direction, and Back undoes all of it" {
   tab = open_tab("/")
   start_drag(tab, timeline, 30, 40)
   expect shows_days(tab, 30, 40)
-  point_at_column(tab, timeline, 10)
+  point_at_column(tab, css(timeline), 10)
   tab.pointer_up()
-  point_at_column(tab, timeline, 90)
+  point_at_column(tab, css(timeline), 90)
   expect shows_days(tab, 10, 30)
   expect tab.count(css(".bar")) == 21 and tab.count(css(".days .outside")) == 91
   expect tab.value("First day") == "10" and tab.value("Last day") == "30"
@@ -66,9 +62,7 @@ test "Escape abandons a drag" {
 
 test "a touch that the browser takes over chooses nothing" {
   set_time_limit(120s)
-  tab = open_blank_tab()
-  tab.add_touch_screen()
-  tab.visit("/")
+  tab = open_with_touch("/")
   tab.finger_down(css(timeline), 50.0, 10.0)
   tab.finger_move(css(timeline), 200.0, 10.0)
   expect not shows_days(tab, 0, 111)
@@ -126,9 +120,7 @@ test "Back abandons a drag even if it leaves as many columns as before" {
 
 test "a second finger doesn't take over a drag" {
   set_time_limit(120s)
-  tab = open_blank_tab()
-  tab.add_touch_screen()
-  tab.visit("/")
+  tab = open_with_touch("/")
   tab.finger_down(css(timeline), 50.0, 10.0)
   tab.finger_move(css(timeline), 200.0, 10.0)
   dragged = tab.texts(css(".timeline h2"))
@@ -144,19 +136,16 @@ test "an interrupted drag chooses its own dates, or none if the board has change
   set_time_limit(120s)
   brush = css(each(timeline, chart))
   interruption = each(Interruption.back, Interruption.brief_touch, Interruption.lasting_touch)
-  tab = open_blank_tab()
-  tab.add_touch_screen()
-  tab.visit("/")
+  tab = open_with_touch("/")
   earlier_click = css(each(".masthead .primary", ".tile.cause-breakage"))
   if interruption == :back { tab.click(earlier_click) }
 
-  day_width = tab.bounding_box(brush).width / 112.0
-  tab.finger_down(brush, 10.5 * day_width, 10.0)
-  tab.finger_move(brush, 40.5 * day_width, 10.0)
+  tab.finger_down(brush, middle(tab, brush, 10).0, 10.0)
+  tab.finger_move(brush, middle(tab, brush, 40).0, 10.0)
   if interruption == :back {
     tab.back()
   } else {
-    tab.finger_down(brush, 80.5 * day_width, 10.0, finger: 2)
+    tab.finger_down(brush, middle(tab, brush, 80).0, 10.0, finger: 2)
   }
 
   if interruption == :brief_touch { tab.finger_up(finger: 2) }
