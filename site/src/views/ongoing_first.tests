@@ -223,6 +223,20 @@ test "Costliest first is one list with status lines, and one Back leaves it" {
   expect chosen_order(tab) == ["Ongoing first"] and headings(tab).size == 3
 }
 
+test "the whole list stays open through a filter and the other order, until Show fewer" {
+  set_time_limit(120s)
+  tab = open_tab("/?history=2&order=cost")
+  tab.click("Show 25 more")
+  expect tab.count(css(".problem")) == 33 and tab.is_visible("Show fewer")
+  tab.click(css(".tile.cause-breakage"))
+  expect tab.count(css(".problem")) == 16
+  for order in ["Ongoing first", "Costliest first"] { tab.click(order) }
+  expect tab.count(css(".problem")) == 16
+
+  tab.click("Show fewer")
+  expect tab.count(css(".problem")) == 8 and tab.is_visible("Show 8 more")
+}
+
 fn chosen_order(tab: BrowserTab) -> List<Text> { tab.texts(css(".order [aria-pressed=true]")) }
 
 test "filters, Clear filters, New history and a reload keep the order" {
@@ -262,6 +276,18 @@ test "sections are as they were left after a filter or the order has taken them 
 
   for order in ["Costliest first", "Ongoing first"] { tab.click(order) }
   expect unfolded(tab) == (false, true)
+}
+
+test "an open section stays open through New history and Back, but not a reload" {
+  set_time_limit(120s)
+  tab = open_tab("/?history=2")
+  tab.click(css(".section-quiet .fold"))
+  expect tab.count(css(".problem")) == 17
+  tab.click("New history")
+  tab.back()
+  expect tab.count(css(".problem")) == 17
+  tab.reload()
+  expect tab.count(css(".problem")) == 3
 }
 
 test "on a phone, no heading and nothing ongoing is off to the side" {

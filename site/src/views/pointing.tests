@@ -103,6 +103,29 @@ test "a tap at the edge of the screen isn't lost to the row beyond it" {
   expect tab.texts(css(".chosen .name")) == ["search/facets"]
 }
 
+test "a finger that scrolls from a cell opens nothing" {
+  set_time_limit(120s)
+  tab = open_with_touch("/?history=2", width: 390, height: 800)
+  address = tab.address()
+  migrations = cells("db/migrations")
+  (x, y) = middle(tab, migrations, 24)
+  tab.finger_down(migrations, x, y)
+  tab.finger_move(migrations, x, y - 100.0)
+  tab.finger_up()
+  expect take_evidence(tab).is_empty() and tab.address() == address
+}
+
+test "a tap on a link in the grid counts once, so one Back undoes it" {
+  set_time_limit(120s)
+  lost = css(".total strong")
+  tab = open_with_touch("/?history=2&only=atlas", width: 390, height: 800)
+  expect tab.texts(lost) == ["3,032 min"]
+  tab.tap("Show all machines")
+  expect tab.texts(lost) == ["16,061 min"]
+  tab.back()
+  expect tab.texts(lost) == ["3,032 min"]
+}
+
 fn open_on_laptop(address: Str) -> BrowserTab {
   tab = open_tab(address)
   tab.resize(1440, 1000)

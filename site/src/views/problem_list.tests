@@ -161,6 +161,14 @@ test "with one test chosen, a problem still names all that its Fix covers" {
   expect tab.address() == "/?history=2&days=0-111&only=unreliable.facets"
 }
 
+test "two bugs at once can join unrelated tests into one unreliable problem" {
+  tab = open_tab("/?history=90")
+  tab.click(css(".section-quiet .fold"))
+  expect row(tab, 9) == ["4 db, orders, and shipping tests", "526 min", "Last failed Dec 9"]
+  expect row(tab, 9, ".kind, .members")
+    == ["Unreliable test", "migrations + cancel + labels + rates"]
+}
+
 test "every title and its minutes fit in their row, on a phone and a laptop" {
   set_time_limit(120s)
   tab = open_tab("/?history={each(11, 157)}&order=cost")

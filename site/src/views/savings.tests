@@ -1,5 +1,6 @@
 import test_tabs { css, open_blank_tab, open_tab }
 import ../model
+import ../page_helpers { in_problem, row }
 import ../rules/history { Commit }
 
 with test_tabs
@@ -20,6 +21,12 @@ fn saved_on(commit: Commit, entries: [model.Entry]) -> Int {
   0
 }
 
+// What the page says of some ticks, when the last chosen day is Dec 20.
+fn saving(ticked: Str, saved: Str, percent: Str, recent: Str) -> Text {
+  "Fixing {ticked} would have saved {saved}, or {percent} of those shown."
+    + " Since Dec 14, the ongoing ones would have saved {recent}."
+}
+
 test "ticking the top problem shows what it would save, in words and on the chart" {
   entries = model.entries()
   saved = model.commits().sum(commit => saved_on(commit, entries))
@@ -28,10 +35,8 @@ test "ticking the top problem shows what it would save, in words and on the char
 
   tab = open_tab("/")
   tab.click("Fix problem 1")
-  expect tab.texts(css(".savings p")) == [
-    "Fixing 1 problem would have saved {saved.with_commas()} min, or {percent.to_fixed(0)}% of those shown."
-      + " Since Dec 14, the ongoing ones would have saved {recent} min.",
-  ]
+  expect tab.texts(css(".savings p"))
+    == [saving("1 problem", "{saved.with_commas()} min", "{percent.to_fixed(0)}%", "{recent} min")]
   expect tab.texts(css(".total strong")) == [model.cost_text(entries)]
 
   drawn = tab.bounding_boxes(css(".bar .saved")).sum(box => box.height)
@@ -173,4 +178,22 @@ test "a ticked problem is ongoing even when it isn't listed" {
   tab.click(css(".tile.cause-bad_machine"))
   expect tab.is_visible("Nothing here is still going on.")
   expect tab.texts(css(".recent")) == ["Since Dec 14, the ongoing ones would have saved 0 min."]
+}
+
+test "ticks on problems that aren't listed still count, and Untick all takes them for good" {
+  set_time_limit(120s)
+  tab = open_tab("/?history=2")
+  expect row(tab, 1, ".title") == ["3 search tests"]
+  tab.click("Fix problem 1")
+  expect tab.texts(css(".savings p")) == [saving("1 problem", "4,420 min", "28%", "181 min")]
+  tab.click("Fix problem 2")
+  expect tab.texts(css(".savings p")) == [saving("2 problems", "5,801 min", "36%", "321 min")]
+
+  tab.click(in_problem(3, ".title"))
+  expect tab.count(css(".problem")) == 1
+  expect tab.texts(css(".savings p")) == [saving("2 problems", "60 min", "11%", "0 min")]
+
+  tab.click("Untick all")
+  tab.back()
+  expect tab.count(css(".problem")) == 3 and tab.count(css(".problem :checked")) == 0
 }

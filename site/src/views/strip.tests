@@ -1,7 +1,7 @@
 import random
 import test_tabs { BrowserTab, css, open_tab }
 import ../model
-import ../page_helpers { cells, point_at_column, tooltips }
+import ../page_helpers { cells, click_here, point_at_column, tooltips }
 import ../rules/cause { Cause }
 import ../rules/project { Branch, Machine }
 
@@ -62,6 +62,19 @@ test "choosing a test doesn't make a machine's failed run a pass" {
   expect tab.texts(css(".legend .pass")) == ["Chosen tests passed"]
 }
 
+test "with a class chosen, a cell counts that class's runs, or the others' if it has none" {
+  (class, tip, evidence) = each(
+    ("breakage", "failed 2 of 13 runs (real breakage)", "0 min lost on 2 commits."),
+    ("unreliable", "failed 12 of 13 runs (another cause)", "247 min lost on 11 commits."),
+  )
+
+  tab = open_tab("/?history=2&only={class}")
+  point_at_column(tab, cells("birch"), 21)
+  expect tooltips(tab) == ["birch, Sep 21: {tip}"]
+  click_here(tab)
+  expect tab.texts(css("dialog hgroup p"))[0].starts_with(evidence)
+}
+
 test "under any filter, a plain pass means that nothing failed in the cell's runs" {
   set_time_limit(120s)
   only = each("", "breakage", "upload", "facets.login.unreliable", "rates.bad_machine")
@@ -77,6 +90,16 @@ test "under any filter, a plain pass means that nothing failed in the cell's run
         expect own.count(it => it.day == day) == 0
       }
     }
+  }
+}
+
+test "an arrow with Ctrl is left to the browser, and doesn't move the cursor" {
+  cursor = css("#cursor-migrations")
+  tab = open_tab("/?history=2")
+  tab.focus(cursor)
+  for (key, date) in [("right", "Sep 21"), ("ctrl+right", "Sep 21"), ("right", "Sep 22")] {
+    tab.press(key)
+    expect tab.name_of(cursor).starts_with("db/migrations, {date}:")
   }
 }
 

@@ -88,6 +88,19 @@ test "the keyboard can move either end" {
   expect shows_days(tab, 11, 29)
 }
 
+test "one Back undoes several presses on a slider, and leaves the filter before them" {
+  set_time_limit(120s)
+  figures = css(".total strong, .timeline h2")
+  tab = open_tab("/?history=2")
+  tab.click(css(".strip .name", text: "main"))
+  for _ in 0..3 { tab.press_in("Last day", "left") }
+  expect tab.texts(figures) == ["6,175 min", "Aug 31 – Dec 17"]
+
+  tab.back()
+  expect tab.texts(figures) == ["6,225 min", "Aug 31 – Dec 20"]
+  expect tab.texts(css(".chosen .name")) == ["main"]
+}
+
 test "the timeline draws every day of what's chosen, whatever the dates" {
   entries = model.entries().filter(it => it.machine == :birch)
   lost = List.filled_by(112, day => F64(model.cost(entries.filter(it => it.day == day))))
