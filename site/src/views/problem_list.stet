@@ -1,5 +1,4 @@
 // The likely problems behind the failures that are showing.
-import browser
 import icons { Icon }
 import ../address { Order }
 import ../board
@@ -13,6 +12,7 @@ import ../rules/totals { Totals }
 import ./cause_icon { CauseIcon }
 import ./evidence_sheet { ExhibitCard, show_evidence }
 import ./savings { Savings }
+import ./scroll_anchoring
 import ./words
 
 const short_list = 8
@@ -29,18 +29,8 @@ table section_name(status: Status) -> Str {
 // The sections that someone has opened. This outlasts a filter that leaves one empty.
 var opened = Set<Status>()
 
-// On a narrow screen, the browser holds the builds still as the list above them changes height.
-// That suits a drag, but would push a control of the list's own out of sight as it's pressed.
-action keep_scroll() {
-  restart if running
-
-  top = window.scroll_y
-  await next_draw()
-  window.scroll_to(window.scroll_x, top)
-}
-
 fn choose_order(order: Order) {
-  keep_scroll()
+  scroll_anchoring.hold_problems_still()
   board.set_order(order)
 }
 
@@ -49,7 +39,7 @@ pub view ProblemList() {
   live widened = Filter { ..board.filter, tests: [], machines: [], causes: [] }
 
   fn widen() {
-    keep_scroll()
+    scroll_anchoring.hold_problems_still()
     board.show(@widened)
   }
 
@@ -106,7 +96,7 @@ view StatusSection(section: Section, can_fold: Bool) {
   live heading = "{section_name(section.status)}: {@count}, {words.minutes(section.minutes())}"
 
   fn toggle() {
-    keep_scroll()
+    scroll_anchoring.hold_problems_still()
     if @is_open { _ = @opened.swap_remove(section.status) } else { @opened.add(section.status) }
   }
 
