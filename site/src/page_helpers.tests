@@ -46,3 +46,6 @@ pub fn in_problem(rank: Int, parts: Str) -> Text {
 pub fn row(tab: BrowserTab, rank: Int, parts: Str = ".title, strong, .standing") -> List<Text> {
   tab.texts(in_problem(rank, parts))
 }
+
+// The headings of the sections that the list has under Ongoing first.
+pub fn headings(tab: BrowserTab) -> List<Text> { tab.texts(css(".by-status h3")) }

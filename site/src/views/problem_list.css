@@ -2,7 +2,6 @@ header { display: flex; flex-wrap: wrap; align-items: baseline; justify-content:
 header h2 { font-size: 16px; }
 .as-of { color: var(--muted-foreground); font-size: 13px; font-weight: 500; white-space: nowrap; }
 header button { font-size: 12px; }
-ol { max-height: 1060px; margin: 0 -16px; padding: 0 16px; overflow: auto; list-style: none; }
 .example { margin-top: 16px; }
 .more { width: 100%; }
 .order { margin-bottom: 8px; }
@@ -13,49 +12,18 @@ section .none-ongoing { margin-block: 12px; font-weight: 600; }
 h3 { border-top: 1px solid var(--border); font-size: 13px; font-weight: 650; }
 h3 > * { display: flex; align-items: center; justify-content: start; gap: 8px; width: 100%; min-height: 40px; padding: 0; font: inherit; }
 .fold:hover { color: var(--primary-text); }
-.section-ongoing ol { max-height: none; }
-.by-status + .by-status ol { max-height: 560px; }
+.section-ongoing :global(ol) { max-height: none; }
+.by-status + .by-status :global(ol) { max-height: 560px; }
 
-.problem { position: relative; display: grid; gap: 2px; margin: 0; padding: 9px 0 9px 24px; }
-.problem + .problem { border-top: 1px solid var(--border); }
-.rank { position: absolute; top: 9px; color: var(--muted-foreground); font-weight: 650; }
-.heading, .foot { display: flex; align-items: center; justify-content: space-between; gap: 0 12px; }
-.heading { align-items: baseline; }
-.heading strong { white-space: nowrap; }
-.title { flex: 0 1 auto; min-height: 0; padding: 0; font-weight: 650; text-align: start; white-space: normal; }
-.title:hover { color: var(--primary-text); text-decoration: underline; }
-
-.standing { justify-self: start; padding: 1px 7px; border-radius: 5px; background: var(--secondary); font-size: 12px; font-weight: 600; }
-.standing.ongoing { background: color-mix(in srgb, var(--cause) 14%, var(--card)); color: var(--cause-text); }
-
-.facts, .foot { flex-wrap: wrap; color: var(--muted-foreground); font-size: 12px; }
-.facts { display: flex; align-items: center; gap: 0 8px; }
-.kind { display: inline-flex; align-items: center; gap: 4px; color: var(--cause-text); font-weight: 600; }
-.members { font: 11px / 1.5 var(--mono); }
-.dimmed { color: var(--muted-foreground); }
-.origin { color: var(--muted-foreground); font-size: 12px; }
-.show-evidence, .fix { font-size: 12px; }
-.fix { display: flex; align-items: center; gap: 5px; margin: 0; color: var(--foreground); }
-.fix input { margin: 0; }
-.split-up { margin-inline-end: auto; }
-
-.meter { display: flex; height: 6px; margin-block: 3px; overflow: hidden; border-radius: 3px; background: var(--secondary); }
-.meter i { background: var(--cause); transition: width 0.25s; }
-.meter .waiting { opacity: 0.5; }
-
-/* Without room for a second column, the problems go above the chart, in a row that scrolls. */
+/* Without room for a second column, the problems go above the chart. */
 @media (max-width: 1120px) {
   section { order: -1; }
-  ol { display: flex; gap: 8px; margin-block: 8px; }
-  .problem { flex: 0 0 300px; align-content: space-between; padding: 9px 10px 9px 30px; border: 1px solid var(--border); border-radius: 8px; }
-  .by-status ol { margin-top: 0; }
-  .rank { left: 9px; }
-  .foot { gap: 0 6px; }
+  .by-status :global(ol) { margin-top: 0; }
   .example { display: none; }
 }
 
 /* A phone has room for one card, so what's still going on is stacked, and none is out of sight. */
 @media (max-width: 760px) {
-  .section-ongoing ol { flex-direction: column; }
-  .section-ongoing .problem { flex: none; }
+  .section-ongoing :global(ol) { flex-direction: column; }
+  .section-ongoing :global(.problem) { flex: none; }
 }

@@ -1,6 +1,6 @@
 import test_tabs { css, open_blank_tab, open_tab }
 import ../model
-import ../page_helpers { in_problem, row }
+import ../page_helpers { headings, in_problem, row }
 import ../rules/history { Commit }
 
 with test_tabs
@@ -196,4 +196,17 @@ test "ticks on problems that aren't listed still count, and Untick all takes the
   tab.click("Untick all")
   tab.back()
   expect tab.count(css(".problem")) == 3 and tab.count(css(".problem :checked")) == 0
+}
+
+test "a one-off on a branch's latest commit counts toward the recent saving" {
+  tab = open_tab("/?history=2787")
+  expect headings(tab)[0] == "Still going on: 4 problems, 4,840 min"
+  expect headings(tab).last() == "Too rare to judge: 12 problems, 75 min"
+  expect row(tab, 4, ".title, .standing, .kind")
+    == ["orders/export_csv", "Broken as of Dec 20, 20 min since Dec 14", "Real breakage"]
+  expect row(tab, 4, ".reach")[0].starts_with("1 commit, ")
+
+  tab.click("Fix problem 4")
+  expect tab.texts(css(".savings :is(strong, .recent)"))
+    == ["20 min", "Since Dec 14, the ongoing ones would have saved 20 min."]
 }
