@@ -7,7 +7,7 @@ import ./views/answer_key { AnswerKey }
 import ./views/builds_panel { BuildsPanel }
 import ./views/evidence_sheet { EvidenceSheet }
 import ./views/help { Help }
-import ./views/problem_list { ProblemList }
+import ./views/problems_panel { ProblemsPanel }
 import ./views/summary { Summary }
 import ./views/test_table { TestTable }
 import ./views/words
@@ -20,7 +20,7 @@ view Page() {
     <Summary/>
     <div class="workbench">
       <BuildsPanel/>
-      <ProblemList/>
+      <ProblemsPanel/>
     </div>
     <TestTable/>
     <EvidenceSheet/>

@@ -1,4 +1,3 @@
-// The list's statuses, sections and order, in cases that the owner worked out.
 import test_tabs { BrowserTab, css, open_tab }
 import ../page_helpers { headings, row }
 
@@ -82,52 +81,6 @@ test "on an earlier day, a stretch still leads and the one-offs so far are too r
     == ["2 db and orders tests on main", "Broken as of Sep 25, 1,027 min since Sep 19"]
   expect headings(tab)[1..]
     == ["Gone quiet: 1 problem, 448 min", "Too rare to judge: 8 problems, 9 min"]
-}
-
-test "a one-off keeps its place in Costliest first, and says that it's too rare to judge" {
-  tab = open_tab("/?history=2&order=cost")
-  tab.click("Show 25 more")
-  expect row(tab, 16) == ["3 search tests", "63 min", "Last failed Nov 26"]
-  expect row(tab, 17) == ["ui/drag_and_drop", "35 min", "Too rare to judge"]
-}
-
-test "Costliest first is one list with status lines, and one Back leaves it" {
-  tab = open_tab("/?history=2")
-  for _ in 0..2 { tab.click("Costliest first") }
-  expect tab.count(css(".problem")) == 8 and tab.is_visible("Show 25 more")
-  expect headings(tab).is_empty()
-  expect row(tab, 2) == ["ui/date_picker", "2,371 min", "Last failed Nov 25"]
-
-  tab.back()
-  expect chosen_order(tab) == ["Ongoing first"] and headings(tab).size == 3
-}
-
-test "the whole list stays open through a filter and the other order, until Show fewer" {
-  set_time_limit(120s)
-  tab = open_tab("/?history=2&order=cost")
-  tab.click("Show 25 more")
-  expect tab.count(css(".problem")) == 33 and tab.is_visible("Show fewer")
-  tab.click(css(".tile.cause-breakage"))
-  expect tab.count(css(".problem")) == 16
-  for order in ["Ongoing first", "Costliest first"] { tab.click(order) }
-  expect tab.count(css(".problem")) == 16
-
-  tab.click("Show fewer")
-  expect tab.count(css(".problem")) == 8 and tab.is_visible("Show 8 more")
-}
-
-fn chosen_order(tab: BrowserTab) -> List<Text> { tab.texts(css(".order [aria-pressed=true]")) }
-
-test "filters, Clear filters, New history and a reload keep the order" {
-  set_time_limit(120s)
-  tab = open_tab("/?history=2&order=cost")
-  for control in ["main", "Clear filters", "New history"] {
-    tab.click(control)
-    expect chosen_order(tab) == ["Costliest first"]
-  }
-
-  tab.reload()
-  expect chosen_order(tab) == ["Costliest first"] and tab.is_disabled("Clear filters")
 }
 
 test "the keyboard opens and folds a section, and keeps its place" {

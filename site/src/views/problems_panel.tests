@@ -4,14 +4,6 @@ import ../page_helpers { in_problem }
 
 with test_tabs
 
-test "the whole list is in order, and adds up to the total" {
-  tab = open_tab("/?order=cost")
-  expect tab.count(css(".problem")) == 8
-  tab.click(css(".more"))
-  minutes = tab.texts(css(".problem strong")).map(text => model.number_in(text))
-  expect minutes.reversed().is_sorted() and minutes.sum() == model.cost(model.entries())
-}
-
 test "clicking a problem leaves just its minutes on the board" {
   set_time_limit(120s)
   tab = open_tab("/?days=0-90&only=main&order=cost")

@@ -1,0 +1,1 @@
+.more { width: 100%; }
