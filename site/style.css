@@ -51,6 +51,3 @@ body { min-height: 100dvh; background: light-dark(#f3f5f7, #0d1114); }
 
 .dialog-heading { display: flex; flex-wrap: nowrap; align-items: start; justify-content: space-between; gap: 12px; margin-bottom: 12px; }
 .dialog-heading button { flex: none; }
-
-/* A tooltip covers other cells of the grid, which the pointer still has to reach. */
-.floating-panel:has(> [role="tooltip"]) { pointer-events: none; }

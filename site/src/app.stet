@@ -1,12 +1,12 @@
 import icons { Icon }
 import site
-import widgets/tooltips
 import ./board
 import ./rules/filter { all_days }
 import ./views/answer_key { AnswerKey }
 import ./views/builds_panel { BuildsPanel }
 import ./views/evidence_sheet { EvidenceSheet }
 import ./views/help { Help }
+import ./views/pointing { FreshTooltips }
 import ./views/problems_panel { ProblemsPanel }
 import ./views/summary { Summary }
 import ./views/test_table { TestTable }
@@ -24,8 +24,7 @@ view Page() {
     </div>
     <TestTable/>
     <EvidenceSheet/>
-    // A tooltip only reads its text as it appears, so it has to go when the board changes.
-    <tooltips.Tooltips key={(board.seed, board.filter)} delay={100ms}/>
+    <FreshTooltips/>
   </main>
 }
 

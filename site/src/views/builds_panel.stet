@@ -1,8 +1,8 @@
 // The panel in which the history is explored.
 import ../board
 import ./chart { Chart }
-import ./exact_taps { ExactTaps }
 import ./filter_bar { FilterBar }
+import ./pointing { ExactTaps }
 import ./run_grid { RunGrid }
 import ./scroll_anchoring
 import ./timeline { Timeline }

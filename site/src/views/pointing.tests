@@ -1,4 +1,4 @@
-// What a finger or a mouse gets from a point of the grid or the chart.
+// What a finger, a mouse and the keys get from the grid and the chart, in that order.
 import random
 import test_tabs { BoundingBox, BrowserTab, css, open_tab, wait }
 import ../model
@@ -132,6 +132,18 @@ fn open_on_laptop(address: Str) -> BrowserTab {
   tab
 }
 
+test "pointing at a cell describes it, even after the grid has shrunk" {
+  labels = cells("shipping/labels")
+  tab = open_tab("/?only=labels")
+  width = tab.bounding_box(labels).width
+  tab.point_at(labels, width - 3.0, 5.0)
+  tab.point_at(labels, width - 2.0, 6.0)
+  expect tooltips(tab) == ["shipping/labels, Dec 20: passed"]
+
+  tab.type("Last day", "9")
+  expect tab.is_visible("shipping/labels, Sep 9: passed")
+}
+
 test "the mouse reaches a cell that's under a tooltip" {
   tab = open_on_laptop("/?history=2")
   point_at_column(tab, cells("search/autocomplete"), 24)
@@ -229,16 +241,6 @@ test "however the board changes under the mouse, a tooltip is of the board as it
   expect tooltips(tab) == [right]
 }
 
-test "however the board changes under the keyboard's cursor, it keeps the focus and no old tooltip" {
-  set_time_limit(120s)
-  cursor = css("#cursor-atlas")
-  tab = open_after(each(Change.all))
-  tab.press_in(cursor, "right")
-  expect tooltips(tab) == [tab.name_of(cursor)]
-  tab.back()
-  expect is_gone_or_says(tab, tab.name_of(cursor)) and tab.is_focused(cursor)
-}
-
 test "a mouse that hasn't moved since the dates changed opens the cell that's now under it" {
   tab = open_after(:dates)
 
@@ -247,4 +249,96 @@ test "a mouse that hasn't moved since the dates changed opens the cell that's no
   tab.back()
   click_here(tab)
   expect take_evidence(tab).first() == "search/autocomplete, Sep 24"
+}
+
+test "the arrow keys go from failure to failure, and describe each" {
+  entries = model.entries().filter(it => it.test == :facets and 0 < it.day < 28)
+  cursor = css("#cursor-facets")
+  tab = open_tab("/")
+  tab.focus(cursor)
+  for day in Set.of(entries.map(it => it.day)) {
+    tab.press("right")
+    expect tab.name_of(cursor) == model.cell_tip(entries, :facets, day)
+  }
+}
+
+test "an arrow with Ctrl is left to the browser, and doesn't move the cursor" {
+  cursor = css("#cursor-migrations")
+  tab = open_tab("/?history=2")
+  tab.focus(cursor)
+  for (key, date) in [("right", "Sep 21"), ("ctrl+right", "Sep 21"), ("right", "Sep 22")] {
+    tab.press(key)
+    expect tab.name_of(cursor).starts_with("db/migrations, {date}:")
+  }
+}
+
+test "the arrow keys still work after the mouse is nudged" {
+  cursor = css("#cursor-upload")
+  tab = open_tab("/?only=upload")
+  tab.focus(cursor)
+  point_at_column(tab, cells("media/upload"), 10)
+  tab.press("right")
+  expect tab.name_of(cursor).starts_with("media/upload, Sep 21: failed")
+}
+
+test "the cursor keeps the focus and its place through any mix of mouse and keys" {
+  set_time_limit(120s)
+  failing = model.entries().filter(it => it.test == :upload).map(it => it.day)
+  cursor = css("#cursor-upload")
+  var rng = random.new(each(0..3)), day = 0
+  tab = open_tab("/?only=upload")
+  tab.focus(cursor)
+  for _ in 0..20 {
+    match rng.below(4) {
+      0 => {
+        tab.press("left")
+        day = failing.filter(it => it < day).max() else day
+      }
+      1 => {
+        tab.press("right")
+        day = failing.filter(it => it > day).min() else day
+      }
+      2 => {
+        day = rng.below(112)
+        point_at_column(tab, cells("media/upload"), day)
+      }
+      else => point_at_column(tab, cells("atlas"), rng.below(112))
+    }
+
+    expect tab.is_focused(cursor)
+    expect tab.name_of(cursor).starts_with("media/upload, {model.date(day)}:")
+  }
+}
+
+test "the keyboard can find out which commit a green run was for" {
+  hash = model.commits().filter(commit => commit.day == 8)[1].hash
+  cursor = css("#cursor-upload")
+  tab = open_tab("/?days=8-8")
+  tab.press_in(cursor, "shift+right")
+  expect tab.name_of(cursor) == "media/upload, Sep 8, run 1 of commit {hash}: passed"
+}
+
+test "Shift and the arrows reach every column, and stop at the ends" {
+  set_time_limit(120s)
+  tab = open_tab(each("/?days=8-8", "/?days=3-12"))
+  cursor = css(each("#cursor-upload", "#cursor-atlas"))
+  last = tab.count(css(".bar")) - 1
+  tab.focus(cursor)
+  var place = 0
+  for step in List.filled(last + 2, 1) + List.filled(last + 2, -1) {
+    tab.press(if step > 0 { "shift+right" } else { "shift+left" })
+    place = (place + step).clamp(0, last)
+    bar = tab.name_of(css(".bar:nth-child({place + 1})"))
+    expect tab.name_of(cursor).contains(", {bar.cut(':').0}:")
+  }
+}
+
+test "however the board changes under the keyboard's cursor, it keeps the focus and no old tooltip" {
+  set_time_limit(120s)
+  cursor = css("#cursor-atlas")
+  tab = open_after(each(Change.all))
+  tab.press_in(cursor, "right")
+  expect tooltips(tab) == [tab.name_of(cursor)]
+  tab.back()
+  expect is_gone_or_says(tab, tab.name_of(cursor)) and tab.is_focused(cursor)
 }

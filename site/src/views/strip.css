@@ -7,17 +7,10 @@
 .chosen .name { color: var(--primary-text); font-weight: 700; }
 .lost { font-size: 11px; line-height: 1; font-variant-numeric: tabular-nums; text-align: end; white-space: nowrap; }
 
-.cells { position: relative; contain: size layout; height: var(--cell-height); }
 svg { display: block; width: 100%; height: 100%; }
 path { fill: var(--cause); }
 .strength-1 { fill-opacity: 0.45; }
 .strength-2 { fill-opacity: 0.72; }
-
-/* A small button would draw the taps around it, so only its span, which is there for a mouse, can be hit. */
-.cursor { position: absolute; top: 0; height: 100%; min-width: 0; min-height: 0; padding: 0; border: 0; border-radius: 1px; background: none; pointer-events: none; }
-.cursor span { position: absolute; inset: 0; pointer-events: auto; }
-.cursor.idle { cursor: default; }
-.cells:hover .cursor { outline: 1.5px solid var(--foreground); }
 
 @media (max-width: 760px) {
   .name { grid-column: 1 / -1; padding-left: 0; line-height: 24px; }
