@@ -103,6 +103,21 @@ test "a tap at the edge of the screen isn't lost to the row beyond it" {
   expect tab.texts(css(".chosen .name")) == ["search/facets"]
 }
 
+test "a tap leaves no target or tooltip behind, and the arrows go on from its cell" {
+  set_time_limit(120s)
+  cursor = css("#cursor-migrations")
+  tab = open_with_touch("/?history=2&days=0-27", width: 390, height: 800)
+  tap_cell(tab, "db/migrations", 22)
+  expect take_evidence(tab).first() == "db/migrations, Sep 22"
+  expect tab.count(css(".mouse-target")) == 0 and tooltips(tab).is_empty()
+  expect tab.is_focused(cursor)
+  tab.press("right")
+  expect tab.name_of(cursor).starts_with("db/migrations, Sep 23:")
+
+  point_at_column(tab, cells("db/migrations"), 3)
+  expect tab.count(css(".mouse-target")) == 1
+}
+
 test "a finger that scrolls from a cell opens nothing" {
   set_time_limit(120s)
   tab = open_with_touch("/?history=2", width: 390, height: 800)
@@ -259,6 +274,16 @@ test "the arrow keys go from failure to failure, and describe each" {
   for day in Set.of(entries.map(it => it.day)) {
     tab.press("right")
     expect tab.name_of(cursor) == model.cell_tip(entries, :facets, day)
+  }
+}
+
+test "each press of an arrow brings the new cell's tooltip" {
+  entries = model.entries()
+  tab = open_on_laptop("/?history=2")
+  tab.focus(css("#cursor-migrations"))
+  for day in [21, 22] {
+    tab.press("right")
+    expect tooltips(tab) == [model.cell_tip(entries, :migrations, day)]
   }
 }
 
