@@ -1,14 +1,14 @@
 // Invents sixteen weeks of commits, runs and retries. A seed always gives the same history.
 import random { Rng }
-import ../rules/history { Commit, Day, Run, day_count }
+import ../rules/history { Commit, Day, Run, RunAt, day_count }
 import ../rules/project { Branch, Machine, Test }
 import ./faults { Fault }
 
-// `culprits` says which of the faults was behind each failure, by its commit, attempt and test.
+// `culprits` says which of the faults was behind each failure, by its run and test.
 pub data Invention {
   faults: List<Fault>,
   commits: List<Commit> = [],
-  culprits: Map<(Size, Size, Test), Int> = Map(),
+  culprits: Map<(RunAt, Test), Int> = Map(),
 }
 
 const authors: List<Text> = [
@@ -49,7 +49,8 @@ fn Invention.add_commit(edit self, edit rng: Rng, day: Day) {
   while runs.is_empty() or is_retried(edit rng, runs) {
     machine = pick_machine(edit rng, runs.last()?.machine)
     struck = strikes(edit rng, @faults, day, branch, machine)
-    for test, fault in struck { @culprits[(@commits.size, runs.size, test)] = fault }
+    at = RunAt { position: @commits.size, attempt: runs.size }
+    for test, fault in struck { @culprits[(at, test)] = fault }
     runs.push(timed_run(edit rng, machine, Test.all.filter(test => struck.has(test))))
   }
 

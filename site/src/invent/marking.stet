@@ -9,7 +9,7 @@ pub data Mark { fault: Fault, failures: Int = 0, right: Int = 0 }
 pub fn mark(invention: Invention, failures: [Failure]) -> List<Mark> {
   var marks = invention.faults.map(fault => Mark { fault })
   for failure in failures {
-    edit own = marks[invention.culprits[(failure.commit, failure.attempt, failure.test)]]
+    edit own = marks[invention.culprits[(failure.at, failure.test)]]
     own.failures += 1
     if failure.cause == own.fault.cause { own.right += 1 }
   }

@@ -1,5 +1,6 @@
 import ../rules/filter { Span, all_days }
 import ../rules/groups { Groups }
+import ../rules/history { RunAt }
 import ../rules/ledger { Ledger }
 import ../rules/problems { Patterns, Suspect, suspect_of }
 import ../rules/samples { broken, commit, flipped, run }
@@ -9,7 +10,10 @@ test "an unreliable failure that nobody reran is marked wrong" {
   fault = Fault { story: "", cause: :unreliable, tests: [:login], chance: 0.5, days: all_days }
   commits = [flipped(:atlas, [:login]), commit([run(:atlas, [:login])])]
   var invention = Invention { faults: [fault], commits }
-  for position in 0..2 { invention.culprits[(position, 0, :login)] = 0 }
+  for position in 0..2 {
+    invention.culprits[(RunAt { position, attempt: 0 }, :login)] = 0
+  }
+
   expect mark(invention, Ledger(commits).failures) == [Mark { fault, failures: 2, right: 1 }]
 }
 
@@ -60,7 +64,7 @@ fn score_statuses(edit scores: List<Score>, invention: Invention, days: Span) {
 
   var first_days = Map<(Int, Suspect), Int>()
   for failure in reverse ledger.failures {
-    culprit = invention.culprits[(failure.commit, failure.attempt, failure.test)]
+    culprit = invention.culprits[(failure.at, failure.test)]
     first_days[(culprit, suspect_of(failure, patterns))] = failure.day
   }
 
@@ -100,7 +104,9 @@ fn score_of_bug(commit_count: Size) -> Score {
     commits: failed + [commit([run(:atlas, [])], day: 8)],
   }
 
-  for position in 0..commit_count { invention.culprits[(position, 0, :login)] = 0 }
+  for position in 0..commit_count {
+    invention.culprits[(RunAt { position, attempt: 0 }, :login)] = 0
+  }
 
   var scores = List.filled(3, Score {})
   score_statuses(edit scores, invention, all_days)

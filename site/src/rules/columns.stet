@@ -1,13 +1,13 @@
 // The columns that the chart and the grid share. There's one for each day, or one for each run
 // once few enough runs are showing.
 import ./filter { Filter }
-import ./history { Day }
+import ./history { Day, RunAt }
 import ./ledger { Failure, Ledger, lost_minutes }
 import ./project { Branch, Machine }
 
 pub const max_run_columns = 100
 
-pub data ShownRun { commit: Size, attempt: Size, day: Day, branch: Branch, machine: Machine }
+pub data ShownRun { at: RunAt, day: Day, branch: Branch, machine: Machine }
 
 // `muted` has the failures that are hidden only for their cause, which mustn't look like passes.
 pub data Column {
@@ -20,17 +20,17 @@ pub data Column {
 
 // The run is in the history, on that day, branch and machine.
 pub spec fn is_real(run: ShownRun, ledger: Ledger) -> Bool {
-  commit = ledger.commits.get(run.commit) else return false
-  real = commit.runs.get(run.attempt) else return false
+  commit = ledger.commits.get(run.at.position) else return false
+  real = commit.runs.get(run.at.attempt) else return false
   run.day == commit.day and run.branch == commit.branch and run.machine == real.machine
 }
 
-pub spec fn has_run(runs: [ShownRun], position: Int, attempt: Int) -> Bool {
-  any run in runs { run.commit == position and run.attempt == attempt }
+pub spec fn has_run(runs: [ShownRun], at: RunAt) -> Bool {
+  any run in runs { run.at == at }
 }
 
 pub spec fn belongs_in(failure: Failure, column: Column) -> Bool {
-  failure.day == column.day and has_run(column.runs, failure.commit, failure.attempt)
+  failure.day == column.day and has_run(column.runs, failure.at)
 }
 
 pub spec fn is_in_a_column(run: ShownRun, columns: [Column]) -> Bool {
@@ -75,7 +75,7 @@ pub fn columns_for(ledger: Ledger, filter: Filter) -> List<Column> {
   places = places_of_runs(columns)
   spec empty = columns
   prove every failure in ledger.failures {
-    if places.get((failure.commit, failure.attempt)) is some(place) {
+    if places.get(failure.at) is some(place) {
       0 <= place < empty.size and belongs_in(failure, empty[place])
     }
   }
@@ -94,7 +94,7 @@ pub fn columns_for(ledger: Ledger, filter: Filter) -> List<Column> {
     invariant every column in columns { column.failures.is_empty() }
     invariant have_same_runs(columns, empty)
 
-    columns[places[(failure.commit, failure.attempt)]].muted.push(failure)
+    columns[places[failure.at]].muted.push(failure)
   }
 
   shown = filter.failures(ledger)
@@ -117,7 +117,7 @@ pub fn columns_for(ledger: Ledger, filter: Filter) -> List<Column> {
       any column in columns { column.failures.has(it) }
     }
 
-    columns[places[(failure.commit, failure.attempt)]].failures.push(failure)
+    columns[places[failure.at]].failures.push(failure)
   }
 
   columns
@@ -139,7 +139,8 @@ fn shown_runs(ledger: Ledger, filter: Filter) -> List<ShownRun> {
     (day, branch) = (commit.day, commit.branch)
     for attempt, run in commit.runs {
       if filter.shows_run(day, branch, run.machine) {
-        shown.push(ShownRun { commit: position, attempt, day, branch, machine: run.machine })
+        at = RunAt { position, attempt }
+        shown.push(ShownRun { at, day, branch, machine: run.machine })
       }
     }
   }
@@ -169,14 +170,14 @@ fn empty_columns(runs: [ShownRun], filter: Filter) -> List<Column> {
   columns
 }
 
-fn places_of_runs(columns: [Column]) -> Map<(Size, Size), Int> {
-  claim every run, place in result {
-    0 <= place < columns.size and has_run(columns[place].runs, run.0, run.1)
+fn places_of_runs(columns: [Column]) -> Map<RunAt, Int> {
+  claim every at, place in result {
+    0 <= place < columns.size and has_run(columns[place].runs, at)
   }
 
-  var places = Map<(Size, Size), Int>()
+  var places = Map<RunAt, Int>()
   for place, column in columns {
-    for run in column.runs { places[(run.commit, run.attempt)] = place }
+    for run in column.runs { places[run.at] = place }
   }
 
   places

@@ -8,10 +8,10 @@ pub data Exhibit { key position: Size, commit: Commit, asked: List<Failure>, all
 
 // The commit that cost most comes first.
 pub fn exhibits(failures: [Failure], ledger: Ledger) -> List<Exhibit> {
-  by_commit = ledger.failures.group_by(failure => failure.commit)
+  by_commit = ledger.failures.group_by(failure => failure.at.position)
 
   var found = List<Exhibit>()
-  for position, asked in failures.group_by(failure => failure.commit) {
+  for position, asked in failures.group_by(failure => failure.at.position) {
     found.push(Exhibit {
       position,
       commit: ledger.commits[position],

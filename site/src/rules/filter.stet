@@ -66,7 +66,7 @@ pub fn Filter.failures(self, ledger: Ledger) -> List<Failure> {
   // Each failure that shows is exactly as the whole history had it, cause and minutes included.
   claim every failure in result { ledger.failures.has(failure) }
   claim every failure in ledger.failures { result.has(failure) == @shows(failure) }
-  claim result.all_distinct(failure => (failure.commit, failure.attempt, failure.test))
+  claim result.all_distinct(failure => (failure.at, failure.test))
 
   // No filter makes a rerun count twice.
   claim every position, commit in ledger.commits {
@@ -91,7 +91,7 @@ proof fn hiding_adds_nothing(filter: Filter, all: [Failure], position: Int, atte
 pub proof fn unreliable_means_passed_and_failed(filter: Filter, ledger: Ledger) {
   claim every failure in filter.failures(ledger) {
     if failure.cause == :unreliable {
-      runs = ledger.commits[failure.commit].runs
+      runs = ledger.commits[failure.at.position].runs
       (any run in runs { run.failed.has(failure.test) })
         and (any run in runs { not run.failed.has(failure.test) })
     }

@@ -89,7 +89,7 @@ pub fn row_for(choice: Choice, columns: [Column]) -> Row {
       continue
     }
 
-    failed_runs = Set.of(failures.map(failure => (failure.commit, failure.attempt))).size
+    failed_runs = Set.of(failures.map(failure => failure.at)).size
     causes = Cause.all.filter(cause => shown.any(failure => failure.cause == cause))
     prove every cause: Cause { causes.has(cause) == shows_cause(choice, column, cause) }
     row.failed.push(Cell { place, runs, failed_runs, causes })

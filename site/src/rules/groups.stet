@@ -38,9 +38,7 @@ spec fn runs_with_both(failures: [Failure], one: Test, other: Test) -> Int {
 }
 
 spec fn fails_beside(failures: [Failure], failure: Failure, test: Test) -> Bool {
-  any it in failures {
-    it.commit == failure.commit and it.attempt == failure.attempt and it.test == test
-  }
+  any it in failures { it.at == failure.at and it.test == test }
 }
 
 pub fn Groups.new(ledger: Ledger) -> Groups {
@@ -125,7 +123,7 @@ pub fn Groups.by_cost(self, failures: [Failure]) -> List<List<Test>> {
 
 // Two tests are linked if both failed in at least half of the runs in which either did.
 fn links(failures: [Failure]) -> List<(Test, Test)> {
-  proved require failures.all_distinct(failure => (failure.commit, failure.attempt, failure.test))
+  proved require failures.all_distinct(failure => (failure.at, failure.test))
   claim every one: Test {
     every other: Test {
       result.has((one, other)) == (one != other and are_mostly_together(failures, one, other))
@@ -156,12 +154,12 @@ fn links(failures: [Failure]) -> List<(Test, Test)> {
 
 // Counts the runs in which each pair of tests failed, including each test paired with itself.
 fn shared_runs(failures: [Failure]) -> Map<(Test, Test), Int> {
-  proved require failures.all_distinct(failure => (failure.commit, failure.attempt, failure.test))
+  proved require failures.all_distinct(failure => (failure.at, failure.test))
   claim every pair: (Test, Test) {
     (result.get(pair) else 0) == runs_with_both(failures, pair.0, pair.1)
   }
 
-  by_run = failures.group_by(failure => (failure.commit, failure.attempt))
+  by_run = failures.group_by(failure => failure.at)
   var counts = Map<(Test, Test), Int>()
   for done, one in failures {
     invariant every pair: (Test, Test) {
@@ -169,7 +167,7 @@ fn shared_runs(failures: [Failure]) -> Map<(Test, Test), Int> {
         == failures[..done].count(it => it.test == pair.0 and fails_beside(failures, it, pair.1))
     }
 
-    run = by_run[(one.commit, one.attempt)]
+    run = by_run[one.at]
     prove run.all_distinct(it => it.test)
     prove every test: Test {
       fails_beside(failures, one, test) == run.any(it => it.test == test)

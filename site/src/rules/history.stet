@@ -26,6 +26,11 @@ pub data Commit {
   message: Text = "",
 } where every attempt in 1..runs.size { not runs[attempt - 1].failed.is_empty() }
 
+// Where a run is in a history: its commit's `position` among all the commits, and its `attempt`
+// among that commit's runs. Both count from 0. The order of these is the order that runs go in.
+pub data RunAt { position: Size, attempt: Size }
+RunAt is Ordered
+
 pub fn Run.passed(self, test: Test) -> Bool { not @failed.has(test) }
 
 pub fn Commit.ever_passed(self, test: Test) -> Bool { @runs.any(run => run.passed(test)) }

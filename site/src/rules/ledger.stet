@@ -1,15 +1,14 @@
 // Every failure in a history, with its cause and the minutes that it cost.
 import ./bad_days { BadDay }
 import ./cause { Cause, classify }
-import ./history { Commit, Day, Minutes, Run }
+import ./history { Commit, Day, Minutes, Run, RunAt }
 import ./project { Branch, Machine, Test }
 import ./shares { is_even_split }
 
-// One test failing in one run. `commit` and `attempt` are the run's position in the history, and
-// `waiting` and `rerunning` are this failure's share of the rerun that followed.
+// One test failing in one run. `waiting` and `rerunning` are this failure's share of the rerun
+// that followed.
 pub data Failure {
-  commit: Size,
-  attempt: Size,
+  at: RunAt,
   day: Day,
   branch: Branch,
   machine: Machine,
@@ -26,17 +25,17 @@ pub fn lost_minutes(failures: [Failure]) -> Int { failures.sum(failure => failur
 // A ledger is worked out once from a whole history, and no other module can change it.
 pub type Ledger { pub readonly commits: List<Commit>, pub readonly failures: List<Failure> }
   claim every failure in @failures {
-    failure.commit < @commits.size and is_borne_out(failure, @commits[failure.commit])
+    failure.at.position < @commits.size and is_borne_out(failure, @commits[failure.at.position])
   }
   claim every failure in @failures {
     is_blame_right(
       failure,
-      @commits[failure.commit],
+      @commits[failure.at.position],
       bad_days.is_bad_day(@commits, failure.machine, failure.day),
     )
   }
   // No failure is entered twice, and none is left out.
-  claim @failures.all_distinct(failure => (failure.commit, failure.attempt, failure.test))
+  claim @failures.all_distinct(failure => (failure.at, failure.test))
   claim every position, commit in @commits { accounts_for_commit(@failures, commit, position) }
   // A rerun's minutes count once, however many tests failed.
   claim lost_minutes(@failures) == @commits.sum(commit => rerun_minutes(commit.runs))
@@ -45,9 +44,9 @@ pub type Ledger { pub readonly commits: List<Commit>, pub readonly failures: Lis
 // failed on every run of the commit, so it's only called unreliable, or put down to a machine, if
 // the test also passed there.
 pub spec fn is_borne_out(failure: Failure, commit: Commit) -> Bool {
-  failure.attempt < commit.runs.size
-    and commit.runs[failure.attempt].failed.has(failure.test)
-    and failure.machine == commit.runs[failure.attempt].machine
+  failure.at.attempt < commit.runs.size
+    and commit.runs[failure.at.attempt].failed.has(failure.test)
+    and failure.machine == commit.runs[failure.at.attempt].machine
     and failure.day == commit.day
     and failure.branch == commit.branch
     and (failure.cause == :breakage) == every run in commit.runs { run.failed.has(failure.test) }
@@ -63,7 +62,7 @@ pub spec fn is_blame_right(failure: Failure, commit: Commit, was_bad_day: Bool) 
 }
 
 pub spec fn of_run(failures: [Failure], position: Int, attempt: Int) -> [Failure] {
-  failures.filter(failure => failure.commit == position and failure.attempt == attempt)
+  failures.filter(failure => failure.at.position == position and failure.at.attempt == attempt)
 }
 
 pub spec fn accounts_for_commit(failures: [Failure], commit: Commit, position: Int) -> Bool {
@@ -102,7 +101,7 @@ pub fn Ledger.new(take commits: List<Commit>) -> Ledger {
   bad = bad_days.find(commits)
   var failures = List<Failure>()
   for position, commit in commits {
-    invariant every failure in failures { failure.commit < position }
+    invariant every failure in failures { failure.at.position < position }
     invariant every done in 0..position { accounts_for_commit(failures, commits[done], done) }
 
     added = failures_on(commit, position, bad)
@@ -128,16 +127,19 @@ spec fn falls_on(bad: Set<BadDay>, failure: Failure) -> Bool {
 }
 
 fn failures_on(commit: Commit, position: Size, bad: Set<BadDay>) -> List<Failure> {
-  claim every failure in result { failure.commit == position and is_borne_out(failure, commit) }
+  claim every failure in result {
+    failure.at.position == position and is_borne_out(failure, commit)
+  }
+
   claim every failure in result { is_blame_right(failure, commit, falls_on(bad, failure)) }
-  claim result.all_distinct(failure => (failure.commit, failure.attempt, failure.test))
+  claim result.all_distinct(failure => (failure.at, failure.test))
   claim accounts_for_commit(result, commit, position)
   claim lost_minutes(result) == rerun_minutes(commit.runs)
 
   var failures = List<Failure>()
   for attempt in 0..commit.runs.size {
     invariant lost_minutes(failures) == rerun_minutes(commit.runs.first_items(attempt + 1))
-    invariant every failure in failures { failure.attempt < attempt }
+    invariant every failure in failures { failure.at.attempt < attempt }
 
     added = failures_in(commit, position, attempt, bad)
     prove every done in 0..=attempt {
@@ -159,13 +161,17 @@ fn failures_on(commit: Commit, position: Size, bad: Set<BadDay>) -> List<Failure
 fn failures_in(commit: Commit, position: Size, attempt: Size, bad: Set<BadDay>) -> List<Failure> {
   require attempt < commit.runs.size
   claim result.map(failure => failure.test) == commit.runs[attempt].failed
-  claim result.all_distinct(failure => (failure.commit, failure.attempt, failure.test))
+  claim result.all_distinct(failure => (failure.at, failure.test))
   claim accounts_for_run(result, commit, attempt)
-  claim every failure in result { failure.attempt == attempt }
-  claim every failure in result { failure.commit == position and is_borne_out(failure, commit) }
+  claim every failure in result { failure.at.attempt == attempt }
+  claim every failure in result {
+    failure.at.position == position and is_borne_out(failure, commit)
+  }
+
   claim every failure in result { is_blame_right(failure, commit, falls_on(bad, failure)) }
   claim lost_minutes(result) == minutes_after(commit, attempt)
 
+  at = RunAt { position, attempt }
   run = commit.runs[attempt]
   rerun: read Run? = commit.runs.get(attempt + 1)
   waits = shares.split(rerun?.waiting else 0, run.failed.size, position)
@@ -179,8 +185,7 @@ fn failures_in(commit: Commit, position: Size, attempt: Size, bad: Set<BadDay>) 
     invariant failures.map(failure => failure.rerunning) == reruns[..index]
 
     failures.push(Failure {
-      commit: position,
-      attempt,
+      at,
       day: commit.day,
       branch: commit.branch,
       machine: run.machine,
@@ -195,11 +200,11 @@ fn failures_in(commit: Commit, position: Size, attempt: Size, bad: Set<BadDay>) 
 }
 
 proof fn of_run_in_one_half(front: [Failure], back: [Failure], position: Int, attempt: Int) {
-  claim if every it in back { it.commit != position or it.attempt != attempt } {
+  claim if every it in back { it.at.position != position or it.at.attempt != attempt } {
     identical(of_run(front + back, position, attempt), of_run(front, position, attempt))
   }
 
-  claim if every it in front { it.commit != position or it.attempt != attempt } {
+  claim if every it in front { it.at.position != position or it.at.attempt != attempt } {
     identical(of_run(front + back, position, attempt), of_run(back, position, attempt))
   }
 }

@@ -83,7 +83,9 @@ pub fn Problem.shown_tests(self) -> List<Test> {
   Test.all.filter(test => @failures.any(failure => failure.test == test))
 }
 
-pub fn Problem.commit_count(self) -> Int { Set.of(@failures.map(failure => failure.commit)).size }
+pub fn Problem.commit_count(self) -> Int {
+  Set.of(@failures.map(failure => failure.at.position)).size
+}
 
 pub fn Problem.days(self) -> Span? {
   days = @failures.map(failure => failure.day)

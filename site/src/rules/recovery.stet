@@ -1,5 +1,5 @@
 // Decides whether a bad machine has got better by the end of a day.
-import ./history { Commit, Day }
+import ./history { Commit, Day, RunAt }
 import ./ledger { Failure }
 import ./project { Machine }
 
@@ -7,25 +7,21 @@ part proofs/recovery
 
 pub const clean_runs_to_recover = 3
 
-// A run's commit and attempt, which is the order that runs go in.
-type RunAt = (Size, Size)
-
 spec fn had_run(machine: Machine, at: RunAt, commits: [Commit], day: Day) -> Bool {
-  commit = commits.get(at.0) else return false
-  commit.day <= day and commit.runs.get(at.1)?.machine == machine
+  commit = commits.get(at.position) else return false
+  commit.day <= day and commit.runs.get(at.attempt)?.machine == machine
 }
 
 spec fn is_clean(at: RunAt, commits: [Commit]) -> Bool {
-  commit = commits.get(at.0) else return false
-  run = commit.runs.get(at.1) else return false
+  commit = commits.get(at.position) else return false
+  run = commit.runs.get(at.attempt) else return false
   run.failed.is_empty()
 }
 
 // After all of these failures, the machine had three runs in a row in which no test failed.
 pub spec fn is_well_again(machine: Machine, own: [Failure], commits: [Commit], day: Day) -> Bool {
   any three: (RunAt, RunAt, RunAt) {
-    is_clean_row(three, machine, commits, day)
-      and every it in own { (it.commit, it.attempt) < three.0 }
+    is_clean_row(three, machine, commits, day) and every it in own { it.at < three.0 }
   }
 }
 
@@ -50,7 +46,7 @@ spec fn is_clean_row(
 pub fn has_recovered(machine: Machine, own: [Failure], commits: [Commit], day: Day) -> Bool {
   claim result == is_well_again(machine, own, commits, day)
 
-  last: RunAt = own.map(it => (it.commit, it.attempt)).max() else panic("a problem has a failure")
+  last = own.map(it => it.at).max() else panic("a problem has a failure")
   runs = runs_after(last, machine, commits, day)
   proof row_in_list_is_row_in_history(runs, last, machine, commits, day)
   has_clean_row(runs, commits)
@@ -64,7 +60,8 @@ fn has_clean_row(runs: [RunAt], commits: [Commit]) -> Bool {
     invariant every place in done - in_a_row..done { is_clean(runs[place], commits) }
     invariant in_a_row == done or not is_clean(runs[done - in_a_row - 1], commits)
 
-    in_a_row = if commits[at.0].runs[at.1].failed.is_empty() { in_a_row + 1 } else { 0 }
+    run = commits[at.position].runs[at.attempt]
+    in_a_row = if run.failed.is_empty() { in_a_row + 1 } else { 0 }
     if in_a_row == clean_runs_to_recover { return true }
   }
 
@@ -91,7 +88,7 @@ fn runs_after(last: RunAt, machine: Machine, commits: [Commit], day: Day) -> Lis
   for position, commit in commits {
     if commit.day > day { continue }
     for attempt, run in commit.runs {
-      at: RunAt = (position, attempt)
+      at = RunAt { position, attempt }
       if run.machine == machine and last < at { found.push(at) }
     }
   }

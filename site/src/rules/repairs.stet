@@ -1,6 +1,6 @@
 // Works out which reruns would never have happened, if some problems had been fixed beforehand.
 import ./filter { Filter }
-import ./history { Day }
+import ./history { Day, RunAt }
 import ./ledger { Failure, Ledger, lost_minutes, minutes_after, of_run }
 import ./problems { Patterns, Suspect, suspect_of }
 
@@ -23,20 +23,22 @@ pub spec fn is_all_fixed(failures: [Failure], patterns: Patterns, fixed: [Suspec
   every failure in failures { fixed.has(suspect_of(failure, patterns)) }
 }
 
-// For each commit that the fixes would have turned green, the first run that would have passed.
+// For the position of each commit that the fixes would have turned green, the first attempt that
+// would have passed.
 pub type Repairs { first_pass: Map<Size, Size> }
 
 pub fn Repairs.new(ledger: Ledger, patterns: Patterns, fixed: [Suspect]) -> Repairs {
   claim every failure in ledger.failures {
-    result.spares(failure) == is_avoided(ledger, patterns, fixed, failure.commit, failure.attempt)
+    result.spares(failure)
+      == is_avoided(ledger, patterns, fixed, failure.at.position, failure.at.attempt)
   }
 
   mended = mended_runs(ledger.failures, patterns, fixed)
   repairs = from_earliest(mended)
   prove every failure in ledger.failures {
-    every earlier in 0..=failure.attempt {
-      mended.has((failure.commit, earlier))
-        == is_all_fixed(of_run(ledger.failures, failure.commit, earlier), patterns, fixed)
+    every earlier in 0..=failure.at.attempt {
+      mended.has(RunAt { ..failure.at, attempt: earlier })
+        == is_all_fixed(of_run(ledger.failures, failure.at.position, earlier), patterns, fixed)
     }
   } by {
     // `mended` only has runs that failed, but so did every run before this one.
@@ -46,32 +48,33 @@ pub fn Repairs.new(ledger: Ledger, patterns: Patterns, fixed: [Suspect]) -> Repa
   repairs
 }
 
-// The runs that failed, but would have passed, each by its commit and attempt.
-fn mended_runs(failures: [Failure], patterns: Patterns, fixed: [Suspect]) -> List<(Size, Size)> {
-  claim every run: (Size, Size) {
-    own = of_run(failures, run.0, run.1)
-    result.has(run) == (own.size > 0 and is_all_fixed(own, patterns, fixed))
+// The runs that failed, but would have passed.
+fn mended_runs(failures: [Failure], patterns: Patterns, fixed: [Suspect]) -> List<RunAt> {
+  claim every at: RunAt {
+    own = of_run(failures, at.position, at.attempt)
+    result.has(at) == (own.size > 0 and is_all_fixed(own, patterns, fixed))
   }
 
-  by_run = failures.group_by(failure => (failure.commit, failure.attempt))
+  by_run = failures.group_by(failure => failure.at)
 
-  var mended = List<(Size, Size)>()
-  for run, own in by_run {
-    if own.all(failure => fixed.has(suspect_of(failure, patterns))) { mended.push(run) }
+  var mended = List<RunAt>()
+  for at, own in by_run {
+    if own.all(failure => fixed.has(suspect_of(failure, patterns))) { mended.push(at) }
   }
 
   mended
 }
 
-fn from_earliest(mended: [(Size, Size)]) -> Repairs {
+fn from_earliest(mended: [RunAt]) -> Repairs {
   claim every failure: Failure {
-    result.spares(failure)
-      == any run in mended { run.0 == failure.commit and run.1 <= failure.attempt }
+    result.spares(failure) == any at in mended {
+      at.position == failure.at.position and at.attempt <= failure.at.attempt
+    }
   }
 
   var first_pass = Map<Size, Size>()
-  for (position, attempt) in mended {
-    first_pass[position] = min(attempt, first_pass.get(position) else attempt)
+  for at in mended {
+    first_pass[at.position] = min(at.attempt, first_pass.get(at.position) else at.attempt)
   }
 
   Repairs { first_pass }
@@ -79,7 +82,7 @@ fn from_earliest(mended: [(Size, Size)]) -> Repairs {
 
 // Whether the rerun that this failure led to would have been avoided.
 pub fn Repairs.spares(self, failure: Failure) -> Bool {
-  @first_pass.get(failure.commit) is some(attempt) and attempt <= failure.attempt
+  @first_pass.get(failure.at.position) is some(attempt) and attempt <= failure.at.attempt
 }
 
 // How many of these failures' minutes would have been kept.
@@ -107,7 +110,7 @@ pub proof fn saved_rerun_counts_once(ledger: Ledger, patterns: Patterns, fixed: 
   spared = ledger.failures.filter(failure => repairs.spares(failure))
   adds_up_by_commit(spared, ledger.commits.size)
   prove every position in 0..ledger.commits.size {
-    lost_minutes(spared.filter(it => it.commit == position))
+    lost_minutes(spared.filter(it => it.at.position == position))
       == avoided_minutes(ledger, patterns, fixed, position)
   } by {
     saves_on_commit(ledger, patterns, fixed, repairs, position)

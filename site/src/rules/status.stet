@@ -45,7 +45,8 @@ spec fn is_due(
 // The numbers are README.md's. They're written out so that a slip in a constant is refused.
 spec fn due_status(suspect: Suspect, own: [Failure], commits: [Commit], day: Day) -> Status {
   match suspect {
-    :stretch(_) | :isolated(_) if any it in own { is_latest(it.commit, commits, day) } => :ongoing
+    :stretch(_) | :isolated(_) if any it in own { is_latest(it.at.position, commits, day) } =>
+      :ongoing
     :unreliable(_) | :isolated(_) if not is_on_three_commits(own) => :rare
     :unreliable(_) => if any it in own { it.day >= day - 6 } { :ongoing } else { :quiet }
     :stretch(_) | :isolated(_) => :quiet
@@ -56,7 +57,7 @@ spec fn due_status(suspect: Suspect, own: [Failure], commits: [Commit], day: Day
 spec fn is_on_three_commits(own: [Failure]) -> Bool {
   any one in own {
     any two in own {
-      any three in own { one.commit < two.commit < three.commit }
+      any three in own { one.at.position < two.at.position < three.at.position }
     }
   }
 }
@@ -124,15 +125,15 @@ fn judge(suspect: Suspect, own: [Failure], commits: [Commit], day: Day) -> Stand
 fn is_rare(own: [Failure]) -> Bool {
   claim result == not is_on_three_commits(own)
 
-  Set.of(own.map(it => it.commit)).size < min_commits_to_judge
+  Set.of(own.map(it => it.at.position)).size < min_commits_to_judge
 }
 
 fn is_on_a_latest_commit(own: [Failure], commits: [Commit], day: Day) -> Bool {
-  claim result == any it in own { is_latest(it.commit, commits, day) }
+  claim result == any it in own { is_latest(it.at.position, commits, day) }
 
   Branch.all.any(branch => {
     latest = commits.find_last_where(commit => commit.day <= day and commit.branch == branch)
-    own.any(it => latest == it.commit)
+    own.any(it => latest == it.at.position)
   })
 }
 
@@ -145,7 +146,7 @@ pub proof fn ongoing_until_passed(ledger: Ledger, patterns: Patterns, day: Day, 
   require ledger.failures.has(failure), failure.cause == :breakage, failure.day <= day
   require Standings(ledger, patterns, day).status(suspect_of(failure, patterns)) != :ongoing
   claim any later, commit in ledger.commits {
-    later > failure.commit
+    later > failure.at.position
       and commit.day <= day
       and commit.branch == failure.branch
       and any run in commit.runs { not run.failed.has(failure.test) }
@@ -161,8 +162,8 @@ pub proof fn ongoing_until_passed(ledger: Ledger, patterns: Patterns, day: Day, 
   prove every position in 0..=latest { commits[position].day <= day }
 
   // If the test hadn't passed since, this problem would have a failure on the latest commit.
-  if never_passed(failure.test, failure.branch, commits, failure.commit, latest) {
+  if never_passed(failure.test, failure.branch, commits, failure.at.position, latest) {
     fails_again_in_same_problem(ledger, patterns, failure, latest)
-    prove any it in own { it.commit == latest }
+    prove any it in own { it.at.position == latest }
   }
 }

@@ -49,7 +49,7 @@ spec fn are_adjacent(branch: Branch, commits: [Commit], earlier: Int, later: Int
 pub spec fn is_in_stretch(failure: Failure, stretch: Stretch, commits: [Commit]) -> Bool {
   is_stretch_of(failure.test, stretch, commits)
     and failure.branch == stretch.branch
-    and stretch.first <= failure.commit <= stretch.last
+    and stretch.first <= failure.at.position <= stretch.last
 }
 
 // The position of the commit where the stretch's tests passed again, if the branch has one.
@@ -87,7 +87,7 @@ pub proof fn ends_are_right(ledger: Ledger, failure: Failure, stretch: Stretch) 
   }
 }
 
-// The stretch that each real breakage is in, if any, by its commit and test.
+// The stretch that each real breakage is in, if any, by its commit's position and its test.
 pub type Stretches { found: Map<(Size, Test), Stretch> }
 
 pub fn Stretches.new(ledger: Ledger) -> Stretches {
@@ -103,8 +103,8 @@ pub fn Stretches.new(ledger: Ledger) -> Stretches {
       key.0 < ledger.commits.size and stretch_around(key.0, key.1, ledger.commits) == stretch
     }
 
-    if stretch_around(failure.commit, failure.test, ledger.commits) is some(stretch) {
-      found[(failure.commit, failure.test)] = stretch
+    if stretch_around(failure.at.position, failure.test, ledger.commits) is some(stretch) {
+      found[(failure.at.position, failure.test)] = stretch
     }
   }
 
@@ -112,7 +112,7 @@ pub fn Stretches.new(ledger: Ledger) -> Stretches {
 }
 
 pub fn Stretches.around(self, failure: Failure) -> Stretch? {
-  @found.get((failure.commit, failure.test))
+  @found.get((failure.at.position, failure.test))
 }
 
 fn stretch_around(position: Size, test: Test, commits: [Commit]) -> Stretch? {

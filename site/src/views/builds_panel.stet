@@ -8,7 +8,11 @@ import ./scroll_anchoring
 import ./timeline { Timeline }
 
 pub view BuildsPanel() {
-  <section class="panel builds" aria-label="Builds" on.pointerdown={scroll_anchoring.hold_builds_still()}>
+  <section
+    class="panel builds"
+    aria-label="Builds"
+    on.pointerdown={scroll_anchoring.hold_builds_still()}
+  >
     <FilterBar/>
     <Timeline/>
     if board.columns.is_empty() {

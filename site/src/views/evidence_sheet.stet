@@ -85,7 +85,7 @@ view RunStep(exhibit: Exhibit, attempt: Int, run: Run) {
       if attempt > 0 { "waited {run.waiting} min, ran {run.running} min" }
     </small>
     <div class="tests">
-      for failure in exhibit.all if failure.attempt == attempt key failure.test {
+      for failure in exhibit.all if failure.at.attempt == attempt key failure.test {
         <span class="test cause-{failure.cause.name}" class.asked={exhibit.asked.has(failure)}>
           <CauseIcon cause={failure.cause}/>"{failure.test.name} {failure.minutes()} min"
         </span>

@@ -22,7 +22,7 @@ pub fn column(shown: Column, commits: [Commit]) -> Text {
   if not shown.is_one_run { return date(shown.day) }
 
   run = shown.runs[0]
-  "{date(run.day)}, run {run.attempt + 1} of commit {commits[run.commit].hash}"
+  "{date(run.day)}, run {run.at.attempt + 1} of commit {commits[run.at.position].hash}"
 }
 
 pub fn title(suspect: Suspect, roster: Roster) -> Text {

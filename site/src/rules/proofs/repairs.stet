@@ -10,11 +10,11 @@ proof fn saves_on_commit(
 ) {
   require 0 <= position < ledger.commits.size
   require every it in ledger.failures {
-    repairs.spares(it) == is_avoided(ledger, patterns, fixed, it.commit, it.attempt)
+    repairs.spares(it) == is_avoided(ledger, patterns, fixed, it.at.position, it.at.attempt)
   }
 
   spec spared = ledger.failures.filter(failure => repairs.spares(failure))
-  claim lost_minutes(spared.filter(it => it.commit == position))
+  claim lost_minutes(spared.filter(it => it.at.position == position))
     == avoided_minutes(ledger, patterns, fixed, position)
 
   commit = ledger.commits[position]
@@ -45,7 +45,7 @@ proof fn spares_all_or_none(
   is_spared: Bool,
 ) {
   require every it in failures {
-    if it.commit == position and it.attempt == attempt { repairs.spares(it) == is_spared }
+    if it.at.position == position and it.at.attempt == attempt { repairs.spares(it) == is_spared }
   }
 
   claim lost_minutes(of_run(failures.filter(failure => repairs.spares(failure)), position, attempt))
@@ -53,14 +53,14 @@ proof fn spares_all_or_none(
 }
 
 proof fn adds_up_by_commit(failures: [Failure], count: Size) {
-  claim lost_minutes(failures.filter(it => it.commit < count)) == range_list(0, count)
-    .sum(position => lost_minutes(failures.filter(it => it.commit == position)))
+  claim lost_minutes(failures.filter(it => it.at.position < count)) == range_list(0, count)
+    .sum(position => lost_minutes(failures.filter(it => it.at.position == position)))
 
   if count > 0 { adds_up_by_commit(failures, count - 1) }
 }
 
 proof fn adds_up_by_run(failures: [Failure], position: Int, count: Size) {
-  claim lost_minutes(failures.filter(it => it.commit == position and it.attempt < count))
+  claim lost_minutes(failures.filter(it => it.at.position == position and it.at.attempt < count))
     == range_list(0, count).sum(attempt => lost_minutes(of_run(failures, position, attempt)))
 
   if count > 0 { adds_up_by_run(failures, position, count - 1) }
@@ -68,6 +68,6 @@ proof fn adds_up_by_run(failures: [Failure], position: Int, count: Size) {
 
 // Only a run that failed is rerun, so each run before a failure's own has failures in the ledger.
 proof fn earlier_runs_failed(ledger: Ledger, failure: Failure, earlier: Int) {
-  require ledger.failures.has(failure), 0 <= earlier <= failure.attempt
-  claim of_run(ledger.failures, failure.commit, earlier).size > 0
+  require ledger.failures.has(failure), 0 <= earlier <= failure.at.attempt
+  claim of_run(ledger.failures, failure.at.position, earlier).size > 0
 }

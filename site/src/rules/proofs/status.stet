@@ -8,22 +8,22 @@ proof fn fails_again_in_same_problem(
   later: Size,
 ) {
   require identical(patterns, Patterns(ledger))
-  require ledger.failures.has(failure), failure.commit < later < ledger.commits.size
+  require ledger.failures.has(failure), failure.at.position < later < ledger.commits.size
   require ledger.commits[later].branch == failure.branch, ledger.commits[later].runs.size > 0
-  require never_passed(failure.test, failure.branch, ledger.commits, failure.commit, later)
+  require never_passed(failure.test, failure.branch, ledger.commits, failure.at.position, later)
   claim any it in ledger.failures {
-    it.commit == later and suspect_of(it, patterns) == suspect_of(failure, patterns)
+    it.at.position == later and suspect_of(it, patterns) == suspect_of(failure, patterns)
   }
 
   // The ledger has the later failure too, and one stretch covers both.
   is_entered(ledger, later, failure.test)
-  row_is_in_a_stretch(failure.test, ledger.commits, failure.commit, later)
+  row_is_in_a_stretch(failure.test, ledger.commits, failure.at.position, later)
 }
 
 proof fn is_entered(ledger: Ledger, position: Size, test: Test) {
   require position < ledger.commits.size, ledger.commits[position].runs.size > 0
   require ledger.commits[position].runs[0].failed.has(test)
-  claim any it in ledger.failures { it.commit == position and it.test == test }
+  claim any it in ledger.failures { it.at.position == position and it.test == test }
 
   prove of_run(ledger.failures, position, 0).map(it => it.test).has(test)
 }
