@@ -3,7 +3,7 @@ import ./filter { Span }
 import ./history { Commit, Day }
 import ./ledger { Failure, Ledger, of_run }
 import ./problems { Patterns, Suspect, suspect_of }
-import ./project { Branch, Test }
+import ./project { Branch, Machine, Test }
 import ./recovery { has_recovered, is_well_again }
 import ./stretches { never_passed, row_is_in_a_stretch }
 
@@ -42,14 +42,18 @@ spec fn is_due(
     and (every it in own { it.day <= standing.last_failed })
 }
 
-// The numbers are README.md's. They're written out so that a slip in a constant is refused.
+// README.md's rule, stated apart from `judge` so that one slip can't change both. Its numbers are
+// written out so that a slip in a constant is refused.
 spec fn due_status(suspect: Suspect, own: [Failure], commits: [Commit], day: Day) -> Status {
+  is_on_a_latest = any it in own { is_latest(it.at.position, commits, day) }
+  failed_this_week = any it in own { it.day >= day - 6 }
+
   match suspect {
-    :stretch(_) | :isolated(_) if any it in own { is_latest(it.at.position, commits, day) } =>
-      :ongoing
-    :unreliable(_) | :isolated(_) if not is_on_three_commits(own) => :rare
-    :unreliable(_) => if any it in own { it.day >= day - 6 } { :ongoing } else { :quiet }
-    :stretch(_) | :isolated(_) => :quiet
+    :unreliable(_) if not is_on_three_commits(own) => :rare
+    :unreliable(_) => if failed_this_week { :ongoing } else { :quiet }
+    :stretch(_) => if is_on_a_latest { :ongoing } else { :quiet }
+    :isolated(_) if is_on_a_latest => :ongoing
+    :isolated(_) => if is_on_three_commits(own) { :quiet } else { :rare }
     :machine(machine) => if is_well_again(machine, own, commits, day) { :quiet } else { :ongoing }
   }
 }
@@ -111,18 +115,32 @@ fn judge(suspect: Suspect, own: [Failure], commits: [Commit], day: Day) -> Stand
   claim is_due(result, suspect, own, commits, day)
 
   last_failed = own.map(it => it.day).max() else panic("a problem has a failure")
-  is_ongoing = match suspect {
-    :stretch(_) | :isolated(_) if is_on_a_latest_commit(own, commits, day) => true
-    :unreliable(_) | :isolated(_) if is_rare(own) => return Standing { status: :rare, last_failed }
-    :unreliable(_) => day - last_failed < recent_days
-    :stretch(_) | :isolated(_) => false
-    :machine(machine) => not has_recovered(machine, own, commits, day)
+  status = match suspect {
+    :unreliable(_) => judge_unreliable(own, last_failed, day)
+    :stretch(_) | :isolated(_) => judge_breakage(suspect, own, commits, day)
+    :machine(machine) => judge_machine(machine, own, commits, day)
   }
 
-  Standing { status: if is_ongoing { :ongoing } else { :quiet }, last_failed }
+  Standing { status, last_failed }
 }
 
-fn is_rare(own: [Failure]) -> Bool {
+fn judge_unreliable(own: [Failure], last_failed: Day, day: Day) -> Status {
+  if is_on_few_commits(own) { return :rare }
+  if day - last_failed < recent_days { :ongoing } else { :quiet }
+}
+
+fn judge_breakage(suspect: Suspect, own: [Failure], commits: [Commit], day: Day) -> Status {
+  if is_on_a_latest_commit(own, commits, day) { return :ongoing }
+  if suspect is :isolated(_) and is_on_few_commits(own) { :rare } else { :quiet }
+}
+
+fn judge_machine(machine: Machine, own: [Failure], commits: [Commit], day: Day) -> Status {
+  require own.size > 0
+
+  if has_recovered(machine, own, commits, day) { :quiet } else { :ongoing }
+}
+
+fn is_on_few_commits(own: [Failure]) -> Bool {
   claim result == not is_on_three_commits(own)
 
   Set.of(own.map(it => it.at.position)).size < min_commits_to_judge
