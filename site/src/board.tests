@@ -102,7 +102,7 @@ fn compare_groups(tab: BrowserTab, expected: Expected) {
   rows = expected.groups.map(group => group.filter(test => allowed.has(test.name)))
   expect tab.count(css(".group")) == rows.count(group => group.size > 1)
   for place, group in rows {
-    names = css(".section:first-child > div:nth-of-type({place + 1}) .name")
+    names = css(".grid-part:first-child > div:nth-of-type({place + 1}) .name")
     expect tab.texts(names) == group.map(test => test.label())
   }
 }

@@ -92,7 +92,7 @@ pub fn plant(edit rng: Rng) -> List<Fault> {
   faults
 }
 
-// A stretch of days that starts early in a week, so that even a short one sees some commits.
+// The days that a fault lasts. They start early in a week, so that even a few see some commits.
 fn spell(edit rng: Rng, shortest: Int, longest: Int) -> Span {
   length = rng.between(shortest, longest)
   week = rng.below((day_count - length) / 7)

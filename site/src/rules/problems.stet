@@ -16,6 +16,8 @@ pub type Suspect =
   | isolated(leader: Test)
   | machine(Machine)
 
+// People's browsers have ticks that were saved with these names (see plan.stet). Those call
+// `isolated` "broken", and wouldn't be read if that changed.
 pub Suspect is Json { isolated as "broken" }
 
 // What the whole history shows about which failures belong together.

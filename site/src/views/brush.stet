@@ -1,6 +1,6 @@
 // Lets someone drag across a row of equal columns.
 import router
-import ./words
+import ./scales
 
 // The columns where a drag began, and where it is now.
 pub data Stroke { from: Int, to: Int }
@@ -65,8 +65,8 @@ pub view Brush(count: Int, is_marked: Bool, children: view(), on.move: Stroke?, 
     if is_marked and @stroke is some(stroke) {
       <div
         class="mark"
-        style.left="{words.share(min(stroke.from, stroke.to), count)}%"
-        style.width="{words.share((stroke.to - stroke.from).abs() + 1, count)}%"
+        style.left="{scales.percent_of(min(stroke.from, stroke.to), count)}%"
+        style.width="{scales.percent_of((stroke.to - stroke.from).abs() + 1, count)}%"
       ></div>
     }
   </div>

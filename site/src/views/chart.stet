@@ -74,13 +74,16 @@ view Bar(column: Column) {
   <div class="bar" role="img" aria-label={@tip} data-tip={@tip}>
     match @split {
       :by_cause => for cause in Cause.all {
-        <i class="cause-{cause.name}" style.height="{words.share(@left.lost_to(cause), @top)}%"></i>
+        <i
+          class="cause-{cause.name}"
+          style.height="{scales.percent_of(@left.lost_to(cause), @top)}%"
+        ></i>
       }
       :by_activity => {
-        <i class="waiting" style.height="{words.share(@left.waiting, @top)}%"></i>
-        <i class="rerunning" style.height="{words.share(@left.rerunning, @top)}%"></i>
+        <i class="waiting" style.height="{scales.percent_of(@left.waiting, @top)}%"></i>
+        <i class="rerunning" style.height="{scales.percent_of(@left.rerunning, @top)}%"></i>
       }
     }
-    <i class="saved" style.height="{words.share(@lost - @left.minutes, @top)}%"></i>
+    <i class="saved" style.height="{scales.percent_of(@lost - @left.minutes, @top)}%"></i>
   </div>
 }

@@ -6,7 +6,7 @@ import ./words
 pub view DateAxis(days: [Day]) {
   <div class="date-axis" aria-hidden="true">
     for place in scales.ticks(days, 8) {
-      <span style.left="{words.share(place, days.size)}%">{words.date(days[place])}</span>
+      <span style.left="{scales.percent_of(place, days.size)}%">{words.date(days[place])}</span>
     }
   </div>
 }

@@ -17,6 +17,7 @@ import ../rules/grid { Row, failures_in }
 import ./brush { column_at }
 import ./cell_words
 import ./evidence_sheet { show_evidence }
+import ./scales
 import ./words
 
 // Gives a tooltip to each element that has a `data-tip`, as the cursors and the chart's bars do.
@@ -80,8 +81,8 @@ pub view PointableCells(choice: Choice, row: Row, count: Int, children: view()) 
       class.idle={not row.failed.any(cell => cell.place == @place)}
       aria-label={@tip}
       data-tip={@tip}
-      style.left="{words.share(@place, count)}%"
-      style.width="{words.share(1, count)}%"
+      style.left="{scales.percent_of(@place, count)}%"
+      style.width="{scales.percent_of(1, count)}%"
       on.keydown={follow_key(event)}
     >
       if @is_under_mouse { <MouseTarget key={@place} tip={@tip}/> }

@@ -238,7 +238,7 @@ test "however the board changes under the mouse, a tooltip is of the board as it
   (target, right) = each(
     (css(".bars"), model.bar_tip(entries, 24)),
     (
-      css(".section:first-child > div:first-of-type .strip:first-child .cells"),
+      css(".grid-part:first-child > div:first-of-type .strip:first-child .cells"),
       model.cell_tip(entries, :autocomplete, 24),
     ),
   )

@@ -5,6 +5,7 @@ import ../rules/problems { Problem }
 import ../rules/totals { Totals }
 import ./cause_icon { CauseIcon }
 import ./evidence_sheet { show_evidence }
+import ./scales
 import ./status_line { StatusLine }
 import ./words
 
@@ -44,8 +45,8 @@ view ProblemRow(place: Int, problem: Problem) {
       <p class="origin">{origin}</p>
     }
     <div class="meter" aria-hidden="true">
-      <i class="waiting" style.width="{words.share(@totals.waiting, @worst)}%"></i>
-      <i style.width="{words.share(@totals.rerunning, @worst)}%"></i>
+      <i class="waiting" style.width="{scales.percent_of(@totals.waiting, @worst)}%"></i>
+      <i style.width="{scales.percent_of(@totals.rerunning, @worst)}%"></i>
     </div>
     <div class="foot">
       <span class="split-up">

@@ -1,7 +1,7 @@
-.section header { display: flex; flex-wrap: wrap; align-items: baseline; gap: 0 12px; margin: 8px 0 3px; }
-.section h3 { color: var(--muted-foreground); font-size: 11px; font-weight: 650; letter-spacing: 0.06em; text-transform: uppercase; }
-.section header button { font-size: 12px; }
-.section header small { margin-inline-start: auto; font-size: 12px; }
+.grid-part header { display: flex; flex-wrap: wrap; align-items: baseline; gap: 0 12px; margin: 8px 0 3px; }
+.grid-part h3 { color: var(--muted-foreground); font-size: 11px; font-weight: 650; letter-spacing: 0.06em; text-transform: uppercase; }
+.grid-part header button { font-size: 12px; }
+.grid-part header small { margin-inline-start: auto; font-size: 12px; }
 
 .group { position: relative; }
 .group::before, .legend .bracket::before { width: 5px; border: 2px solid var(--primary-text); border-right: 0; border-radius: 3px 0 0 3px; }

@@ -1,4 +1,4 @@
-// The pass-and-fail grid, with sections for the tests, the machines and the branches.
+// The pass-and-fail grid, with a part each for the tests, the machines and the branches.
 import ../board
 import ../rules/cause { Cause }
 import ../rules/filter { Filter, allows }
@@ -7,7 +7,7 @@ import ./strip { Strip }
 
 pub view RunGrid() {
   <div class="run-grid">
-    <Section
+    <GridPart
       title="Tests"
       hint="Click a name to filter, or a failure for its evidence."
       widened={Filter { ..board.filter, tests: [] }}
@@ -18,17 +18,17 @@ pub view RunGrid() {
           for test in shown { <Strip choice={:test(test)}/> }
         </div>
       }
-    </Section>
-    <Section title="Machines" widened={Filter { ..board.filter, machines: [] }}>
+    </GridPart>
+    <GridPart title="Machines" widened={Filter { ..board.filter, machines: [] }}>
       for machine in Machine.all if allows(board.filter.machines, machine) {
         <Strip choice={:machine(machine)}/>
       }
-    </Section>
-    <Section title="Branches" widened={Filter { ..board.filter, branches: [] }}>
+    </GridPart>
+    <GridPart title="Branches" widened={Filter { ..board.filter, branches: [] }}>
       for branch in Branch.all if allows(board.filter.branches, branch) {
         <Strip choice={:branch(branch)}/>
       }
-    </Section>
+    </GridPart>
     <ul class="legend">
       <li class="pass">
         if board.filter.tests.is_empty() { "Passed" } else { "Chosen tests passed" }
@@ -42,9 +42,9 @@ pub view RunGrid() {
   </div>
 }
 
-// `widened` is the board's filter with all of this section's rows let through.
-view Section(title: Str, widened: Filter, hint: Str = "", children: view()) {
-  <div class="section">
+// `widened` is the board's filter with all of this part's rows let through.
+view GridPart(title: Str, widened: Filter, hint: Str = "", children: view()) {
+  <div class="grid-part">
     <header>
       <h3>{title}</h3>
       if widened != board.filter {

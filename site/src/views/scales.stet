@@ -1,5 +1,10 @@
-// Works out where the labels on the chart's axes go.
+// Works out how large things are drawn, and where the labels on the chart's axes go.
 import ../rules/history { Day }
+
+// What share `part` is of `whole`, from 0 to 100.
+pub fn percent_of(part: Int, whole: Int) -> F64 {
+  if whole == 0 { 0.0 } else { 100.0 * F64(part) / F64(whole) }
+}
 
 // The smallest round number that's at least `highest`, and that halves evenly.
 pub fn round_top(highest: Int) -> Int {

@@ -4,6 +4,7 @@ import ../rules/cause { Cause }
 import ../rules/filter { Filter, allows }
 import ../rules/totals { Totals }
 import ./cause_icon { CauseIcon }
+import ./scales
 import ./words
 
 table meaning(cause: Cause) -> Str {
@@ -47,6 +48,6 @@ view CauseCard(cause: Cause) {
       <span>"{@any_cause.percent(cause)}%"</span>
     </span>
     <small>{meaning(cause)}</small>
-    <span class="level" style.width="{words.share(@lost, @any_cause.minutes)}%"></span>
+    <span class="level" style.width="{scales.percent_of(@lost, @any_cause.minutes)}%"></span>
   </button>
 }

@@ -6,6 +6,7 @@ import ../rules/filter { Filter, Span, all_days }
 import ../rules/history { day_count }
 import ../rules/totals { minutes_by_day }
 import ./brush { Brush, Stroke }
+import ./scales
 import ./words
 
 live undated = Filter { ..board.filter, days: all_days }
@@ -35,15 +36,15 @@ pub view Timeline() {
           for day, minutes in @daily key day {
             <i
               class.outside={not @days.has(day)}
-              style.height="{words.share(minutes, @highest)}%"
+              style.height="{scales.percent_of(minutes, @highest)}%"
             ></i>
           }
         </div>
         <div
           class="window"
           class.movable={@days != all_days}
-          style.left="{words.share(@days.first, day_count)}%"
-          style.width="{words.share(@days.length(), day_count)}%"
+          style.left="{scales.percent_of(@days.first, day_count)}%"
+          style.width="{scales.percent_of(@days.length(), day_count)}%"
         ></div>
       </Brush>
       <DaySlider/>

@@ -7,6 +7,7 @@ import ../rules/history { Commit, Day }
 import ../rules/problems { Suspect }
 import ../rules/project { Test }
 import ../rules/roster { Roster }
+import ./scales
 
 const first_monday = time.Date { year: 2026, month: 8, day: 31 }
 
@@ -55,12 +56,7 @@ pub fn origin(suspect: Suspect, commits: [Commit]) -> Text? {
 
 pub fn minutes(count: Int) -> Text { "{count.with_commas()} min" }
 
-// What share `part` is of `whole`, from 0 to 100.
-pub fn share(part: Int, whole: Int) -> F64 {
-  if whole == 0 { 0.0 } else { 100.0 * F64(part) / F64(whole) }
-}
-
-pub fn percent(part: Int, whole: Int) -> Text { "{share(part, whole).to_fixed(0)}%" }
+pub fn percent(part: Int, whole: Int) -> Text { "{scales.percent_of(part, whole).to_fixed(0)}%" }
 
 expect minutes(1234) == "1,234 min"
 expect percent(2, 3) == "67%" and percent(0, 0) == "0%"
