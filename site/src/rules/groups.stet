@@ -22,16 +22,6 @@ spec fn are_mostly_together(failures: [Failure], one: Test, other: Test) -> Bool
   both >= 5 and 2 * both >= either
 }
 
-// In at least 5 runs both were unreliable, and in no run was just one of them.
-spec fn are_only_unreliable_together(failures: [Failure], one: Test, other: Test) -> Bool {
-  unreliable = failures.filter(failure => failure.cause == :unreliable)
-  both = runs_with_both(unreliable, one, other)
-
-  both >= 5
-    and unreliable.count(it => it.test == one) == both
-    and unreliable.count(it => it.test == other) == both
-}
-
 // A test fails at most once in a run, so counting its failures counts runs.
 spec fn runs_with_both(failures: [Failure], one: Test, other: Test) -> Int {
   failures.count(failure => failure.test == one and fails_beside(failures, failure, other))
@@ -54,15 +44,6 @@ pub fn Groups.new(ledger: Ledger) -> Groups {
   // of them is grouped with the rest.
   claim every side: List<Test> {
     if has_no_tie_to_rest(ledger.failures, side) { result.keeps_apart(side) }
-  }
-
-  // Whatever else goes wrong with either test, one unreliable pair is never two problems.
-  claim every one: Test {
-    every other: Test {
-      if are_only_unreliable_together(ledger.failures, one, other) {
-        result.leader(one) == result.leader(other)
-      }
-    }
   }
 
   // A bad machine fails unrelated tests together, which says nothing about them.

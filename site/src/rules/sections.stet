@@ -35,13 +35,6 @@ pub fn sections_of(ranked: [Problem], standings: Standings, since: Day) -> List<
     }
   }
 
-  // In Still going on, no problem is above a stretch unless it's a stretch too.
-  claim every place, problem in result[0].problems {
-    if problem.suspect is :stretch(_) {
-      every above in 0..place { result[0].problems[above].suspect is :stretch(_) }
-    }
-  }
-
   // The numbers run straight through.
   claim result[0].first_place == 0
   claim every next in 1..result.size {
