@@ -18,7 +18,6 @@ import ./brush { column_at }
 import ./cell_words
 import ./evidence_sheet { show_evidence }
 import ./scales
-import ./words
 
 // Gives a tooltip to each element that has a `data-tip`, as the cursors and the chart's bars do.
 //
