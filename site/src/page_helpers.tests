@@ -1,13 +1,21 @@
 // What the page tests share: ways to open the board, to point at it, and to read it back.
-import test_tabs { BrowserTab, css, open_blank_tab, role, wait }
+import test_tabs { BrowserTab, css, open_blank_tab, open_tab, role, wait }
 import ./rules/history { day_count }
 
-// The size that's assumed is that of any other test's window.
+// Unless a size is given, the window is as large as `open_tab`'s.
 pub fn open_with_touch(address: Str, width: Int = 1280, height: Int = 800) -> BrowserTab {
   tab = open_blank_tab()
   tab.add_touch_screen()
   tab.resize(width, height)
   tab.visit(address)
+  tab
+}
+
+// This window has the tests' rows, and the first machines', in sight. Pointing at a row that isn't
+// would scroll, which can take its tooltip away.
+pub fn open_on_laptop(address: Str) -> BrowserTab {
+  tab = open_tab(address)
+  tab.resize(1440, 1000)
   tab
 }
 

@@ -1,6 +1,6 @@
 import test_tabs { css, open_tab }
 import ../model
-import ../page_helpers { cells, click_here, point_at_column, tooltips }
+import ../page_helpers { cells, click_here, open_on_laptop, point_at_column, tooltips }
 import ../rules/project { Branch, Machine }
 
 with test_tabs
@@ -23,7 +23,7 @@ test "with a class chosen, a cell counts that class's runs, or the others' if it
     ("unreliable", "failed 12 of 13 runs (another cause)", "247 min lost on 11 commits."),
   )
 
-  tab = open_tab("/?history=2&only={class}")
+  tab = open_on_laptop("/?history=2&only={class}")
   point_at_column(tab, cells("birch"), 21)
   expect tooltips(tab) == ["birch, Sep 21: {tip}"]
   click_here(tab)

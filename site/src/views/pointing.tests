@@ -2,7 +2,9 @@
 import random
 import test_tabs { BoundingBox, BrowserTab, css, open_tab, wait }
 import ../model
-import ../page_helpers { cells, click_here, middle, open_with_touch, point_at_column, tooltips }
+import ../page_helpers {
+  cells, click_here, middle, open_on_laptop, open_with_touch, point_at_column, tooltips,
+}
 
 with test_tabs
 
@@ -139,12 +141,6 @@ test "a tap on a link in the grid counts once, so one Back undoes it" {
   expect tab.texts(lost) == ["16,061 min"]
   tab.back()
   expect tab.texts(lost) == ["3,032 min"]
-}
-
-fn open_on_laptop(address: Str) -> BrowserTab {
-  tab = open_tab(address)
-  tab.resize(1440, 1000)
-  tab
 }
 
 test "pointing at a cell describes it, even after the grid has shrunk" {
